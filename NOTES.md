@@ -1,0 +1,16 @@
+# Notes
+
+## Open questions about the spec
+- **What does "nearly equals" measure?** It's taken as the plain difference between two
+  eigenvalues, which add up to 1. A ratio would find a fold axis in any two readings of one flat
+  layer, since their smallest eigenvalue is 0, however little they differ.
+- **Can a dip be over 90°, for an overturned layer?** It's taken that it can't, since the spec's dip
+  is a downward tilt to the right. Accepting one would also let some swapped columns through.
+
+## Rules that must always hold
+1. Flipping a pole never changes my answer, even for near-vertical layers.
+2. The mean plane and the fold axis are those of my layers, with the dip to the right of the strike.
+3. I'm never given a direction whose eigenvalue is within my tolerance of the middle one, and I'm
+   told why. Any other direction is given.
+4. Every measurement in my file counts once, in whatever order I wrote them.
+5. A line that can't be read is never skipped or guessed at. I get its number, and no answer.
