@@ -1,0 +1,52 @@
+// The orientation tensor, which is the mean of the poles' outer products.
+import ./layers { Pole, pole_length }
+
+// Rows and columns go north, east, down.
+pub type Matrix = [[F64; 3]; 3]
+
+// The sum of some poles' outer products, which is symmetric, so six entries are enough. Whole
+// numbers add up without rounding, so the order of the poles can't tip a close decision.
+pub data PoleSum {
+  count: Int = 0,
+  north_north: i128 = 0,
+  north_east: i128 = 0,
+  north_down: i128 = 0,
+  east_east: i128 = 0,
+  east_down: i128 = 0,
+  down_down: i128 = 0,
+}
+
+pub fn PoleSum.plus(self, pole: Pole) -> PoleSum {
+  claim result.count == @count + 1
+
+  PoleSum {
+    count: @count + 1,
+    north_north: @north_north + i128(pole.north) * pole.north,
+    north_east: @north_east + i128(pole.north) * pole.east,
+    north_down: @north_down + i128(pole.north) * pole.down,
+    east_east: @east_east + i128(pole.east) * pole.east,
+    east_down: @east_down + i128(pole.east) * pole.down,
+    down_down: @down_down + i128(pole.down) * pole.down,
+  }
+}
+
+pub fn PoleSum.mean(self) -> Matrix {
+  require @count > 0
+
+  divisor = F64(@count) * F64(pole_length) * F64(pole_length)
+  [
+    [F64(@north_north) / divisor, F64(@north_east) / divisor, F64(@north_down) / divisor],
+    [F64(@north_east) / divisor, F64(@east_east) / divisor, F64(@east_down) / divisor],
+    [F64(@north_down) / divisor, F64(@east_down) / divisor, F64(@down_down) / divisor],
+  ]
+}
+
+pub proof fn flipping_a_pole_changes_nothing(sum: PoleSum, pole: Pole) {
+  claim if sum.plus(pole) returns next { sum.plus(pole.flipped()) == next }
+}
+
+pub proof fn swapping_two_poles_changes_nothing(sum: PoleSum, first: Pole, second: Pole) {
+  claim if sum.plus(first).plus(second) returns one_way {
+    if sum.plus(second).plus(first) returns other_way { one_way == other_way }
+  }
+}
