@@ -1,0 +1,77 @@
+// Finds the mean plane and the fold axis, and decides whether each can be trusted.
+import vectors { Vec3 }
+import ./attitude { Line, Plane, line_along, plane_with_pole }
+import ./eigen { Eigenpair, eigenpairs }
+import ./tensor { PoleSum }
+
+// Eigenvalues are compared as exact decimals, so that rounding error doesn't settle a tie with the
+// tolerance.
+pub type Fraction = Decimal(9)
+pub type Eigenvalue = Fraction where 0 <= it <= 1
+pub type Tolerance = Fraction where 0 <= it <= 1
+
+// Readings of one flat layer that scatter by 5° almost never make a gap this wide.
+pub const default_tolerance: Tolerance = 0.05
+
+// Equal eigenvalues may round apart, so even a tolerance of 0 has to cover this much.
+const rounding_tolerance: Tolerance = 0.00000001
+
+pub type Finding<T> = found(T) | withheld
+
+pub data Analysis {
+  count: Int,
+  largest: Eigenvalue,
+  middle: Eigenvalue,
+  smallest: Eigenvalue,
+  tolerance: Tolerance,  // This is the one that was applied.
+  mean_plane: Finding<Plane>,
+  fold_axis: Finding<Line>,
+}
+
+data PrincipalAxis { value: Eigenvalue, vector: Vec3<F64> }
+
+pub fn analyze(poles: PoleSum, requested: Tolerance) -> Analysis {
+  require poles.count > 0
+
+  claim result.count == poles.count
+  claim result.largest >= result.middle >= result.smallest
+  claim result.tolerance == max(requested, 0.00000001)
+  claim (result.mean_plane is :withheld) == (result.largest - result.middle <= result.tolerance)
+  claim (result.fold_axis is :withheld) == (result.middle - result.smallest <= result.tolerance)
+
+  // Whatever the tolerance, a tie never yields a direction, since any other would do as well.
+  claim if result.largest == result.middle { result.mean_plane is :withheld }
+  claim if result.smallest == result.middle { result.fold_axis is :withheld }
+
+  var axes = eigenpairs(poles.mean()).map(pair => principal_axis(pair))
+  axes.sort_by(axis => axis.value)
+  (smallest, middle, largest) = (axes[0], axes[1], axes[2])
+  tolerance = max(requested, rounding_tolerance)
+
+  Analysis {
+    count: poles.count,
+    largest: largest.value,
+    middle: middle.value,
+    smallest: smallest.value,
+    tolerance,
+    mean_plane: if nearly_equal(largest.value, middle.value, tolerance) {
+      :withheld
+    } else {
+      :found(plane_with_pole(largest.vector))
+    },
+    fold_axis: if nearly_equal(smallest.value, middle.value, tolerance) {
+      :withheld
+    } else {
+      :found(line_along(smallest.vector))
+    },
+  }
+}
+
+fn nearly_equal(one: Eigenvalue, other: Eigenvalue, tolerance: Tolerance) -> Bool {
+  (one - other).abs() <= tolerance
+}
+
+fn principal_axis(pair: Eigenpair) -> PrincipalAxis {
+  value = Fraction.from_float(pair.value, :half_even) else panic("an eigenvalue is finite")
+  PrincipalAxis { value, vector: pair.vector }
+}
