@@ -1,0 +1,53 @@
+// Reads a file of measurements, which has a strike and a dip on each line.
+import ./layers { Degrees, Dip, Layer, Strike }
+import ./tensor { PoleSum }
+
+pub table Mistake | message: Str {
+  not_a_pair      | "expected a strike and a dip, such as 120 35"
+  bad_strike      | "the strike has to be a number from 0 to 360"
+  bad_dip         | "the dip has to be a number from 0 to 90"
+}
+
+pub data BadLine { number: Int, mistake: Mistake }
+
+// What has been read so far. Only the sum is kept, so a file of any length fits in memory.
+pub type FieldFile { pub readonly poles: PoleSum, lines_read: Int }
+
+pub fn FieldFile.new() -> FieldFile { FieldFile { poles: PoleSum {}, lines_read: 0 } }
+
+pub fn FieldFile.add_line(edit self, line: [u8]) {
+  // Some spreadsheets end lines with a lone CR, and a comment mustn't swallow what follows one.
+  for part in line.split('\r') {
+    @lines_read += 1
+    layer = parse_line(part) catch mistake { fail BadLine { number: @lines_read, mistake } }
+    if layer is some(measured) { @poles = @poles.plus(measured.pole()) }
+  }
+}
+
+// Returns none for a blank line, a comment or the heading.
+fn parse_line(line: [u8]) -> Layer? {
+  (before_comment, _) = line.cut('#')
+  content = before_comment.trim()
+  if content.is_empty() { return none }
+
+  [first, second] = fields(content) else fail Mistake.not_a_pair
+  if first.equals_no_case_ascii("strike") and second.equals_no_case_ascii("dip") { return none }
+
+  Layer {
+    strike: parse_strike(first) else fail Mistake.bad_strike,
+    dip: parse_dip(second) else fail Mistake.bad_dip,
+  }
+}
+
+// A line has one kind of separator, so "120,5 30" with its decimal comma isn't read as 120 and 5.
+fn fields(content: [u8]) -> List<[u8]> {
+  if content.has(',') { return content.split(',').map(field => field.trim()) }
+  if content.has('/') { return content.split('/').map(field => field.trim()) }
+  content.words().list()
+}
+
+fn parse_strike(field: [u8]) -> Strike? { Strike.of(try parse_degrees(field)) }
+fn parse_dip(field: [u8]) -> Dip? { Dip.of(try parse_degrees(field)) }
+
+// Other programs export angles such as 29.999999999999996, so extra places are rounded.
+fn parse_degrees(field: [u8]) -> Degrees? { Degrees.from_float(try field.to_float(), :half_even) }

@@ -1,0 +1,64 @@
+fn poles_in(lines: [Str]) -> PoleSum {
+  var file = FieldFile.new()
+  for line in lines { file.add_line(line) }
+  file.poles
+}
+
+test "a measurement may be written in several ways" {
+  line =
+    each("45 7.5", "045/07.5", "45,7.5", " 45 , 7.50 ", "45\t7.5", "45 7.5# a, b/c", "4.5e1 7.5")
+  expect parse_line(line) == Layer { strike: 45, dip: 7.5 }
+}
+
+test "blank lines, comments and headings hold no measurement" {
+  expect parse_line(each("", " \t", "# 10 20", "strike,dip", "Strike Dip")) is none
+}
+
+test "a comment may be in any encoding" {
+  expect parse_line(concat(["10 20 # 20", [0xb0]])) == Layer { strike: 10, dip: 20 }
+}
+
+test "extra decimal places are rounded" {
+  expect parse_line("29.999999999999996 90.00000000000001") == Layer { strike: 30, dip: 90 }
+}
+
+test "a line needs exactly two fields" {
+  expect parse_line(
+    each("10", "10 20 30", "10,20,", "10,,20", "10;20", "10/20/30")
+  ) fails :not_a_pair
+}
+
+test "a bad strike is refused" {
+  line = each("-1 20", "360.001 20", "N30E 20", ",20", "nan 20", "inf 20", "1e300 20", "dip,strike")
+  expect parse_line(line) fails :bad_strike
+}
+
+test "a bad dip is refused" {
+  expect parse_line(each("10 -1", "10 90.001", "10 20SE", "10,", "120,5 30")) fails :bad_dip
+}
+
+test "a mistake gives its line's number, counting those with no measurement" {
+  expect poles_in(["# site 1", "", "10 20", "10 91"]) fails BadLine { number: 4, mistake: :bad_dip }
+}
+
+test "a lone CR ends a line, and its comment" {
+  expect poles_in(["# site 1\r10 20\r30 40"]) == poles_in(["10 20", "30 40"])
+}
+
+test "every layer that's written counts once" (layers: List<Layer>) {
+  var file = FieldFile.new(), expected = PoleSum {}
+  for layer in layers {
+    file.add_line("{layer.strike} {layer.dip}")
+    expected = expected.plus(layer.pole())
+  }
+
+  expect file.poles == expected
+}
+
+test "a damaged line is counted or refused, unless it became a comment" (position: u8, byte: u8) {
+  var line = copy "120.5, 35 # limb".bytes
+  line[Int(position) % line.size] = byte
+  var file = FieldFile.new()
+  file.add_line(line) catch _ { return }
+  expect file.poles.count == if line[0] == '#' { 0 } else { 1 }
+}
