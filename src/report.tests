@@ -1,0 +1,41 @@
+const fold = Analysis {
+  count: 12,
+  largest: 0.74996,
+  middle: 0.25,
+  smallest: 0.00004,
+  tolerance: 0.05,
+  mean_plane: :found(:dipping(5, 20.5)),
+  fold_axis: :found(:plunging(95, 8)),
+}
+
+test "both results are given" {
+  expect report(fold) == """
+    Measurements: 12
+    Eigenvalues:  0.7500  0.2500  0.0000
+    Mean plane:   strike 005.0°, dip 20.5°
+    Fold axis:    trend 095.0°, plunge 8.0°
+
+    """
+}
+
+test "a horizontal plane and a vertical axis get no compass direction" {
+  expect mean_plane(Analysis { ..fold, mean_plane: :found(:horizontal) })
+    == "horizontal (dip 0.0°, so it has no strike)"
+  expect fold_axis(Analysis { ..fold, fold_axis: :found(:vertical) })
+    == "vertical (plunge 90.0°, so it has no trend)"
+}
+
+test "each withheld result is explained" {
+  expect report(Analysis { ..fold, tolerance: 1, mean_plane: :withheld, fold_axis: :withheld })
+    == """
+      Measurements: 12
+      Eigenvalues:  0.7500  0.2500  0.0000
+      Mean plane:   withheld
+                    The largest eigenvalue is within 1 (the tolerance) of the middle one.
+                    No one orientation dominates the layers, so this would be mostly noise.
+      Fold axis:    withheld
+                    The smallest eigenvalue is within 1 (the tolerance) of the middle one.
+                    The layers don't clearly bend around one line, so this would be mostly noise.
+
+      """
+}
