@@ -14,3 +14,14 @@
    told why. Any other direction is given.
 4. Every measurement in my file counts once, in whatever order I wrote them.
 5. A line that can't be read is never skipped or guessed at. I get its number, and no answer.
+
+## Other rules that a user would notice
+- Results are rounded to 0.1°, and the next two rules go by the rounded angle.
+- A horizontal mean plane is given no strike, and a vertical fold axis no trend.
+- A vertical mean plane's strike, and a horizontal fold axis's trend, is the one below 180°.
+- Angles in the file are rounded to nine decimal places before their range is checked.
+- Eigenvalues are compared at nine decimal places, and printed at four. A gap that equals the
+  tolerance is withheld.
+- A tolerance below 0.00000001 acts as that, so that rounding error never yields a direction.
+- Only the first bad line is reported.
+- Lines may end with LF, CR LF or CR. The heading may be in any case, and may be repeated.

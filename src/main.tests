@@ -3,6 +3,7 @@ import server/scenarios { CommandResult, run_command, start_command }
 import ./layers { Layer }
 
 const fold = "strike,dip\r\n0,30\r\n180,30"
+const anticline: [u8] = embed "../examples/anticline.txt"
 
 fn with_tool(scene: fn()) {
   scenarios.run(main, autostart: false, files: [("fold", fold)], scene)
@@ -25,6 +26,20 @@ test "it reads a file or standard input" with scenarios {
     expect run_command("fold") == CommandResult { stdout }
     expect run_command("", input: fold) == CommandResult { stdout }
     expect run_command("-", input: "\u{feff}{fold}") == CommandResult { stdout }
+  })
+}
+
+test "the README's anticline" with scenarios {
+  stdout = """
+    Measurements: 8
+    Eigenvalues:  0.6715  0.3283  0.0002
+    Mean plane:   strike 303.3°, dip 18.1°
+    Fold axis:    trend 041.4°, plunge 17.9°
+
+    """
+
+  with_tool(() => {
+    expect run_command("", input: anticline) == CommandResult { stdout }
   })
 }
 
