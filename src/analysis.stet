@@ -30,6 +30,11 @@ pub data Analysis {
 
 data PrincipalAxis { value: Eigenvalue, vector: Vec3<F64> }
 
+// Whether this is the pair's eigenvalue, to the nine places at which they're compared.
+spec fn has_value(pair: Eigenpair, value: Eigenvalue) -> Bool {
+  Fraction.from_float(pair.value, :half_even) == value
+}
+
 pub fn analyze(poles: PoleSum, requested: Tolerance) -> Analysis {
   require poles.count > 0
 
@@ -42,6 +47,24 @@ pub fn analyze(poles: PoleSum, requested: Tolerance) -> Analysis {
   // Whatever the tolerance, a tie never yields a direction, since any other would do as well.
   claim if result.largest == result.middle { result.mean_plane is :withheld }
   claim if result.smallest == result.middle { result.fold_axis is :withheld }
+
+  // The eigenvalues are the poles', and each direction is that of its own eigenvalue's vector.
+  spec pairs = eigenpairs(poles.mean())
+  claim is_permutation(
+    [some(result.smallest), some(result.middle), some(result.largest)],
+    pairs.map(pair => Fraction.from_float(pair.value, :half_even)),
+  )
+  claim if result.mean_plane is :found(plane) {
+    any pair in pairs {
+      has_value(pair, result.largest) and plane == plane_with_pole(pair.vector)
+    }
+  }
+
+  claim if result.fold_axis is :found(line) {
+    any pair in pairs {
+      has_value(pair, result.smallest) and line == line_along(pair.vector)
+    }
+  }
 
   var axes = eigenpairs(poles.mean()).map(pair => principal_axis(pair))
   axes.sort_by(axis => axis.value)

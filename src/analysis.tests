@@ -74,3 +74,28 @@ test "the eigenvalues of any layers add up to 1" (
   analysis = analysis_of([first] + others)
   expect (analysis.largest + analysis.middle + analysis.smallest - 1).abs() <= 0.000000001
 }
+
+// Three perpendicular layers' poles are the eigenvectors, and their shares of the readings are the
+// eigenvalues. So these counts cover every balance from one tight cluster to an even scatter.
+test "scattered layers give the commonest one's plane and the rarest one's pole" {
+  perpendicular: List<(Strike, Dip)> = [(17, 35), (197, 55), (107, 90)]
+  planes: List<Plane> = [:dipping(17, 35), :dipping(197, 55), :dipping(107, 90)]
+  poles: List<Line> = [:plunging(287, 55), :plunging(107, 35), :plunging(17, 0)]
+
+  for first in 1..=12 {
+    for second in 0..=12 {
+      for third in 0..=12 {
+        counts = [first, second, third]
+        readings = [0, 1, 2].flat_map(at => List.filled(counts[at], perpendicular[at]))
+        ranked = [0, 1, 2].sorted_by(at => counts[at])
+        (rarest, middle, commonest) = (ranked[0], ranked[1], ranked[2])
+
+        analysis = analysis_of(readings, 0)
+        expect analysis.mean_plane
+          == if counts[commonest] == counts[middle] { :withheld } else { :found(planes[commonest]) }
+        expect analysis.fold_axis
+          == if counts[rarest] == counts[middle] { :withheld } else { :found(poles[rarest]) }
+      }
+    }
+  }
+}
