@@ -1,5 +1,6 @@
 // Reads a file of measurements, which has a strike and a dip on each line.
 import ./layers { Degrees, Dip, Layer, Strike }
+import ./layout
 import ./tensor { PoleSum }
 
 pub table Mistake | message: Str {
@@ -26,6 +27,10 @@ pub fn FieldFile.add_line(edit self, line: [u8]) {
 
 // Returns none for a blank line, a comment or the heading.
 fn parse_line(line: [u8]) -> Layer? {
+  claim fails == layout.is_bad(line)
+  claim if succeeds { (result is none) == layout.may_be_skipped(line) }
+  claim if succeeds { result == layout.layer_on(line) }
+
   (before_comment, _) = line.cut('#')
   content = before_comment.trim()
   if content.is_empty() { return none }
@@ -41,6 +46,8 @@ fn parse_line(line: [u8]) -> Layer? {
 
 // A line has one kind of separator, so "120,5 30" with its decimal comma isn't read as 120 and 5.
 fn fields(content: [u8]) -> List<[u8]> {
+  claim result == layout.fields_in(content)
+
   if content.has(',') { return content.split(',').map(field => field.trim()) }
   if content.has('/') { return content.split('/').map(field => field.trim()) }
   content.words().list()

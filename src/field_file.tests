@@ -14,6 +14,14 @@ test "blank lines, comments and headings hold no measurement" {
   expect parse_line(each("", " \t", "# 10 20", "strike,dip", "Strike Dip")) is none
 }
 
+test "half a heading is refused, and so is one that's reversed, misspelled or too long" {
+  expect parse_line(
+    each("strike 35", "strike,", "strike strike", "dip dip", "dip strike", "strikes dips")
+  ) fails :bad_strike
+  expect parse_line(each("120 dip", "120,DIP", "120/dip # limb")) fails :bad_dip
+  expect parse_line(each("strike", "dip", "strike dip 35", "120 strike dip")) fails :not_a_pair
+}
+
 test "a comment may be in any encoding" {
   expect parse_line(concat(["10 20 # 20", [0xb0]])) == Layer { strike: 10, dip: 20 }
 }

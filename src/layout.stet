@@ -1,0 +1,83 @@
+// The file's layout as README.md gives it, for claims to use. It shares no code with the reader in
+// field_file.stet, so that a slip in one can't change the other.
+import ./layers { Degrees, Layer }
+
+spec fn content_of(line: [u8]) -> [u8] { line.cut('#').0.trim() }
+
+// Fields are split at commas, or else at slashes, or else at spaces.
+pub spec fn fields_in(content: [u8]) -> List<List<u8>> {
+  opaque
+
+  if content.has(',') { return content.parts(',').map(field => field.trim()) }
+  if content.has('/') { return content.parts('/').map(field => field.trim()) }
+  content.word_list()
+}
+
+// A line may be skipped if it's blank or the whole heading, apart from any comment.
+pub spec fn may_be_skipped(line: [u8]) -> Bool {
+  fields = fields_in(content_of(line))
+  content_of(line).size == 0
+    or (fields.size == 2
+      and fields[0].equals_no_case_ascii("strike")
+      and fields[1].equals_no_case_ascii("dip"))
+}
+
+// A measurement is a strike and then a dip, each in its range, and nothing else.
+pub spec fn layer_on(line: [u8]) -> Layer? {
+  fields = fields_in(content_of(line))
+  if fields.size != 2 { return none }
+
+  strike = try angle_in(fields[0])
+  dip = try angle_in(fields[1])
+  if 0 <= strike <= 360 and 0 <= dip <= 90 { Layer { strike, dip } } else { none }
+}
+
+pub spec fn is_bad(line: [u8]) -> Bool { not may_be_skipped(line) and layer_on(line) is none }
+
+spec fn angle_in(field: [u8]) -> Degrees? { Degrees.from_float(try field.to_float(), :half_even) }
+
+// A line with a digit outside its comment may be someone's measurement, so it's never skipped.
+pub proof fn a_line_with_a_digit_is_never_skipped(line: [u8], digit: u8) {
+  require '0' <= digit <= '9', line.cut('#').0.has(digit)
+
+  claim not may_be_skipped(line)
+
+  trimming_keeps(line.cut('#').0, digit)
+  some_field_has(content_of(line), digit)
+}
+
+proof fn some_field_has(content: [u8], digit: u8) {
+  require '0' <= digit <= '9', content.has(digit)
+
+  claim any field in fields_in(content) { field.has(digit) }
+
+  some_part_has(content, ',', digit)
+  some_part_has(content, '/', digit)
+  some_word_has(content, digit)
+}
+
+proof fn trimming_keeps(text: [u8], digit: u8) {
+  require '0' <= digit <= '9'
+
+  claim if text.has(digit) { text.trim().has(digit) }
+}
+
+proof fn some_part_has(text: [u8], separator: u8, digit: u8) {
+  require '0' <= digit <= '9', separator != digit, text.has(digit)
+  decreases text.size
+
+  claim any part in text.parts(separator) { part.trim().has(digit) }
+
+  end = text.find_or_end(separator)
+  if text[..end].has(digit) {
+    trimming_keeps(text[..end], digit)
+  } else {
+    some_part_has(text[end + 1..], separator, digit)
+  }
+}
+
+proof fn some_word_has(text: [u8], digit: u8) {
+  require '0' <= digit <= '9', text.has(digit)
+
+  claim any word in text.word_list() { word.has(digit) }
+}
