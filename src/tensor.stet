@@ -16,8 +16,22 @@ pub data PoleSum {
   down_down: i128 = 0,
 }
 
+// Whether this holds each of these poles' outer products once, and nothing else.
+pub spec fn PoleSum.is_sum_of(self, poles: [Pole]) -> Bool {
+  @count == poles.size
+    and @north_north == poles.sum(pole => pole.north * pole.north)
+    and @north_east == poles.sum(pole => pole.north * pole.east)
+    and @north_down == poles.sum(pole => pole.north * pole.down)
+    and @east_east == poles.sum(pole => pole.east * pole.east)
+    and @east_down == poles.sum(pole => pole.east * pole.down)
+    and @down_down == poles.sum(pole => pole.down * pole.down)
+}
+
 pub fn PoleSum.plus(self, pole: Pole) -> PoleSum {
   claim result.count == @count + 1
+  claim every poles: List<Pole> {
+    if @is_sum_of(poles) { result.is_sum_of(poles + [pole]) }
+  }
 
   PoleSum {
     count: @count + 1,
@@ -49,4 +63,28 @@ pub proof fn swapping_two_poles_changes_nothing(sum: PoleSum, first: Pole, secon
   claim if sum.plus(first).plus(second) returns one_way {
     if sum.plus(second).plus(first) returns other_way { one_way == other_way }
   }
+}
+
+// However many poles are flipped, and however they're then reordered, they have the same sum.
+pub proof fn flips_and_order_change_nothing(
+  sum: PoleSum,
+  poles: [Pole],
+  flipped: [Pole],
+  reordered: [Pole],
+) {
+  require sum.is_sum_of(poles)
+  require flipped.size == poles.size
+  require every at, pole in poles { flipped[at] == pole or flipped[at] == pole.flipped() }
+  require is_permutation(reordered, flipped)
+
+  claim every other: PoleSum { other.is_sum_of(reordered) == (other == sum) }
+
+  prove sum.is_sum_of(flipped)
+
+  permutation_sum(reordered, flipped, pole => pole.north * pole.north)
+  permutation_sum(reordered, flipped, pole => pole.north * pole.east)
+  permutation_sum(reordered, flipped, pole => pole.north * pole.down)
+  permutation_sum(reordered, flipped, pole => pole.east * pole.east)
+  permutation_sum(reordered, flipped, pole => pole.east * pole.down)
+  permutation_sum(reordered, flipped, pole => pole.down * pole.down)
 }
