@@ -12,14 +12,45 @@ pub table Mistake | message: Str {
 pub data BadLine { number: Int, mistake: Mistake }
 
 // What has been read so far. Only the sum is kept, so a file of any length fits in memory.
-pub type FieldFile { pub readonly poles: PoleSum, lines_read: Int }
+pub type FieldFile {
+  pub readonly poles: PoleSum,
+  lines_read: Int,
+  pub readonly lines: ProofOnly<List<List<u8>>>,
+}
+  claim @lines_read == @lines.size
+  claim @poles.is_sum_of(layout.poles_on(@lines))
 
-pub fn FieldFile.new() -> FieldFile { FieldFile { poles: PoleSum {}, lines_read: 0 } }
+pub fn FieldFile.new() -> FieldFile {
+  claim result.lines.size == 0
+
+  FieldFile { poles: PoleSum {}, lines_read: 0, lines: proof_only([]) }
+}
 
 pub fn FieldFile.add_line(edit self, line: [u8]) {
+  spec parts = line.parts('\r')
+  claim fails == any part in parts { layout.is_bad(part) }
+  claim if succeeds { @lines == old @lines + parts }
+
+  // The number is that of the first bad line, counting from 1.
+  claim if fails BadLine { number, .. } {
+    at = number - 1 - old @lines.size
+    0 <= at < parts.size
+      and layout.is_bad(parts[at])
+      and every part in parts[..at] { not layout.is_bad(part) }
+  }
+
   // Some spreadsheets end lines with a lone CR, and a comment mustn't swallow what follows one.
   for part in line.split('\r') {
+    spec done = parts.size - _rest.remaining().size
+
+    invariant 0 <= done and _rest.remaining() == parts[done..]
+    invariant @lines == old @lines + parts[..done] and @lines_read == @lines.size
+    invariant every earlier in parts[..done] { not layout.is_bad(earlier) }
+    invariant @poles.is_sum_of(layout.poles_on(@lines))
+
+    proof layout.one_more_line(@poles, @lines, part)
     @lines_read += 1
+    @lines = proof_only(@lines + [part])
     layer = parse_line(part) catch mistake { fail BadLine { number: @lines_read, mistake } }
     if layer is some(measured) { @poles = @poles.plus(measured.pole()) }
   }

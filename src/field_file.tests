@@ -53,6 +53,13 @@ test "a lone CR ends a line, and its comment" {
   expect poles_in(["# site 1\r10 20\r30 40"]) == poles_in(["10 20", "30 40"])
 }
 
+test "a lone CR counts toward a line's number, even after a blank line" {
+  expect poles_in(["10 20\r\r30 40", "\r10 91\r400 0"]) fails BadLine {
+    number: 5,
+    mistake: :bad_dip,
+  }
+}
+
 test "every layer that's written counts once" (layers: List<Layer>) {
   var file = FieldFile.new(), expected = PoleSum {}
   for layer in layers {

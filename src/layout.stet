@@ -1,6 +1,7 @@
 // The file's layout as README.md gives it, for claims to use. It shares no code with the reader in
 // field_file.stet, so that a slip in one can't change the other.
-import ./layers { Degrees, Layer }
+import ./layers { Degrees, Layer, Pole }
+import ./tensor { PoleSum }
 
 spec fn content_of(line: [u8]) -> [u8] { line.cut('#').0.trim() }
 
@@ -24,6 +25,8 @@ pub spec fn may_be_skipped(line: [u8]) -> Bool {
 
 // A measurement is a strike and then a dip, each in its range, and nothing else.
 pub spec fn layer_on(line: [u8]) -> Layer? {
+  opaque
+
   fields = fields_in(content_of(line))
   if fields.size != 2 { return none }
 
@@ -34,7 +37,31 @@ pub spec fn layer_on(line: [u8]) -> Layer? {
 
 pub spec fn is_bad(line: [u8]) -> Bool { not may_be_skipped(line) and layer_on(line) is none }
 
-spec fn angle_in(field: [u8]) -> Degrees? { Degrees.from_float(try field.to_float(), :half_even) }
+// A pole for each line that holds a measurement.
+pub spec fn poles_on(lines: [List<u8>]) -> List<Pole> {
+  opaque
+
+  lines.flat_map(line => if layer_on(line) is some(layer) { [layer.pole()] } else { [] })
+}
+
+spec fn angle_in(field: [u8]) -> Degrees? {
+  if field.size > Size.max_items() { return none }  // Only a proof's lists can be this long.
+  Degrees.from_float(try field.to_float(), :half_even)
+}
+
+// The sum of some lines, with the next line's pole added if it has one, is the sum of them all.
+pub proof fn one_more_line(sum: PoleSum, lines: [List<u8>], line: [u8]) {
+  require sum.is_sum_of(poles_on(lines))
+
+  claim if layer_on(line) is none { sum.is_sum_of(poles_on(lines + [line])) }
+  claim if layer_on(line) is some(layer) and sum.plus(layer.pole()) returns next {
+    next.is_sum_of(poles_on(lines + [line]))
+  }
+
+  prove if layer_on(line) is some(layer) and layer.pole() returns pole {
+    poles_on(lines + [line]) == poles_on(lines) + [pole]
+  }
+}
 
 // A line with a digit outside its comment may be someone's measurement, so it's never skipped.
 pub proof fn a_line_with_a_digit_is_never_skipped(line: [u8], digit: u8) {
