@@ -4,6 +4,7 @@ import io
 import system
 import ./analysis { Tolerance, analyze, default_tolerance }
 import ./field_file { BadLine, FieldFile }
+import ./layout
 import ./report { report }
 import ./tensor { PoleSum }
 
@@ -20,8 +21,22 @@ data Options {
 Options is cli.Cli { file as "FILE", tolerance as "-t --tolerance GAP" }
 
 fn read_poles(file: cli.FileOrDash?) -> PoleSum {
+  // A failure partway through the file is never taken for its end.
+  claim if succeeds {
+    io.Reader.each_line returned _ and FieldFile.add_line never failed
+  }
+
   var measurements = FieldFile.new()
-  io.reader_or_stdin(file?.path()).each_line(line => measurements.add_line(line))
+  spec var lines = List<List<u8>>()
+  io.reader_or_stdin(file?.path()).each_line(line => {
+    invariant measurements.lines == lines
+
+    spec lines += line.parts('\r')
+    measurements.add_line(line)
+  })
+
+  // No claim can name the lines that `each_line` passes on, so this says that they all count.
+  prove measurements.poles.is_sum_of(layout.poles_on(lines))
   measurements.poles
 }
 
@@ -32,6 +47,23 @@ fn complain(exit_code: u8, message: Str) -> u8 {
 fn main() -> u8 {
   // No answer is given from part of a file.
   claim before io.write_stdout(_) { read_poles returned _ }
+  claim never uses Stdout except [io.write_stdout, cli.read, cli.report]
+
+  // The answer is the report on those poles, at the tolerance that was asked for.
+  claim before io.write_stdout(answer) {
+    any cli.read<Options> returned options {
+      any read_poles(file) returned poles {
+        identical(file, options.file) and answer == report(analyze(poles, options.tolerance)).bytes
+      }
+    }
+  }
+
+  // A file with a measurement and no bad line gets one answer, and a bad line's number is told.
+  claim io.write_stdout.calls.size <= 1
+  claim after read_poles returned poles { poles.count == 0 or io.write_stdout called }
+  claim after read_poles failed BadLine(line) {
+    any complain(_, message) returned _ { message == "line {line.number}: {line.mistake.message}" }
+  }
 
   options = cli.read<Options>("bedding") catch e { return cli.report(e) }
   poles = read_poles(options.file) catch e {

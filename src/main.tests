@@ -1,5 +1,5 @@
 // These tests run the real main on a simulated machine.
-import server/scenarios { CommandResult, run_command, start_command }
+import server/scenarios { CommandResult, main_host, run_command, start_command, write_file }
 import ./layers { Layer }
 
 const fold = "strike,dip\r\n0,30\r\n180,30"
@@ -73,6 +73,35 @@ test "input that's bad, empty or missing gives no answer" with scenarios {
     expect run_command("") == refusal(1, "there are no measurements")
     expect run_command("", input: "# to do\n") == refusal(1, "there are no measurements")
     expect run_command("x") == refusal(2, "\"x\": no such file or folder")
+  })
+}
+
+test "a disk that fails never passes for the end of the file" with scenarios {
+  with_tool(() => {
+    write_file("long", "120 35\n".repeat(30_000))  // This takes several reads.
+    whole = run_command("long")
+    expect whole.stdout.starts_with("Measurements: 30000\n")
+
+    var refusals = 0
+    for call in 0..20 {
+      main_host().edit_disk(disk => { disk.failing_calls = [call] })
+      outcome = run_command("long")
+      if outcome != whole {
+        expect outcome.exit_code == 2 and outcome.stdout == ""
+        refusals += 1
+      }
+    }
+
+    expect refusals >= 3  // The faults did reach the reads.
+  })
+}
+
+test "a very long line is read to its end" with scenarios {
+  padding = " ".repeat(100_000)
+  with_tool(() => {
+    expect run_command("", input: "0{padding}30\n180 30 #{padding}1 2") == run_command("fold")
+    expect run_command("", input: "0 30\n180 30{padding}5")
+      == refusal(1, "line 2: expected a strike and a dip, such as 120 35")
   })
 }
 
