@@ -14,6 +14,15 @@ pub type Line = vertical | plunging(trend: Bearing, plunge: Tilt)
 pub fn plane_with_pole(pole: Vec3<F64>) -> Plane {
   claim if result is :dipping(strike, dip) { dip > 0 and (dip < 90 or strike < 180) }
 
+  // The plane is at right angles to its pole, and dips away from the pole's lower end.
+  spec pole_trend = trend_and_plunge(pole).0
+  spec pole_plunge = trend_and_plunge(pole).1
+  claim (result is :horizontal) == (pole_plunge == 90)
+  claim if result is :dipping(strike, dip) {
+    turn = (strike - pole_trend + 360) % 360
+    dip + pole_plunge == 90 and (turn == 90 or (turn == 270 and dip == 90))
+  }
+
   (trend, plunge) = trend_and_plunge(pole)
   if plunge == 90 { return :horizontal }
 
@@ -24,6 +33,15 @@ pub fn plane_with_pole(pole: Vec3<F64>) -> Plane {
 
 pub fn line_along(vector: Vec3<F64>) -> Line {
   claim if result is :plunging(trend, plunge) { plunge < 90 and (plunge > 0 or trend < 180) }
+
+  // Only a level line may be given by its other end.
+  spec lower_trend = trend_and_plunge(vector).0
+  spec lower_plunge = trend_and_plunge(vector).1
+  claim (result is :vertical) == (lower_plunge == 90)
+  claim if result is :plunging(trend, plunge) {
+    plunge == lower_plunge
+      and (trend == lower_trend or (trend + 180 == lower_trend and plunge == 0))
+  }
 
   (trend, plunge) = trend_and_plunge(vector)
   if plunge == 90 { return :vertical }

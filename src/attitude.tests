@@ -38,3 +38,40 @@ test "a line is given by its lower end, and a level one by its trend below 180" 
   expect line_along(vec3(-1.0, 1e-13, 1e-13).scale(sign)) == :plunging(0, 0)
   expect line_along(vec3(1e-13, -1e-13, 1.0).scale(sign)) == :vertical
 }
+
+// Each angle is up to 0.04° off the tenth that it should be rounded to.
+fn expect_rounded_to(bearing: Angle, tilt: Angle, error: F64) {
+  (around, down) = ((F64(bearing) + error).to_radians(), (F64(tilt) + error).to_radians())
+  line: Line = if tilt == 90 {
+    :vertical
+  } else {
+    :plunging(if tilt == 0 and bearing >= 180 { bearing - 180 } else { bearing }, tilt)
+  }
+
+  along = vec3(down.cos() * around.cos(), down.cos() * around.sin(), down.sin())
+  expect line_along(along) == line and line_along(-along) == line
+
+  plane: Plane = if tilt == 0 {
+    :horizontal
+  } else {
+    :dipping(if tilt == 90 and bearing >= 180 { bearing - 180 } else { bearing }, tilt)
+  }
+
+  pole = vec3(down.sin() * around.sin(), -down.sin() * around.cos(), down.cos())
+  expect plane_with_pole(pole) == plane and plane_with_pole(-pole) == plane
+}
+
+test "every tenth of a degree comes back, in a line and in a plane" {
+  error = each(-0.04, 0.0, 0.04)
+  for tenths in 0..3600 {
+    for tilt in [0, 1, 456, 899, 900] {
+      expect_rounded_to(Angle.units(tenths), Angle.units(tilt), error)
+    }
+  }
+
+  for tenths in 0..=900 {
+    for bearing in 0..360 by 15 {
+      expect_rounded_to(Angle(bearing), Angle.units(tenths), error)
+    }
+  }
+}
