@@ -1,6 +1,8 @@
 // These tests run the real main on a simulated machine.
+import random
 import server/scenarios { CommandResult, main_host, run_command, start_command, write_file }
-import ./layers { Layer }
+import ./layers { Degrees, Layer }
+import ./plain_model
 
 const fold = "strike,dip\r\n0,30\r\n180,30"
 const anticline: [u8] = embed "../examples/anticline.txt"
@@ -132,5 +134,75 @@ test "reordering the lines and flipping vertical layers changes nothing" (
     original = run_command("-t {tolerance}", input: lines.join("\n"))
     expect original.exit_code == 0
     expect run_command("-t {tolerance}", input: flipped.reversed().join("\n")) == original
+  })
+}
+
+// The numbers that follow this label, on its line of the output.
+fn numbers_after(label: Str, output: Str) -> List<F64> {
+  (_, some(rest)) = output.cut_text(label) else panic("every report has each label")
+  rest.cut('\n').0.replace("°", " ").words().filter_map(word => word.to_float())
+}
+
+fn expect_same_as_model(layers: [Layer], tolerance: Tolerance) {
+  input = layers.map(layer => "{layer.strike} {layer.dip}\n").join("")
+  outcome = run_command("-t {tolerance}", input: input)
+  expect outcome.exit_code == 0 and outcome.stderr == ""
+  output = outcome.stdout
+
+  poles = layers.map(layer => plain_model.upward_pole(F64(layer.strike), F64(layer.dip)))
+  values = plain_model.eigenvalues(poles)
+  expect numbers_after("Measurements:", output) == [F64(layers.size)]
+  for rank, value in values {
+    expect numbers_after("Eigenvalues:", output)[rank].is_near(value, 0.0000501)
+  }
+
+  for (label, rank, name) in [("Mean plane:   ", 0, "largest"), ("Fold axis:    ", 2, "smallest")] {
+    // The model is too rough to settle a near tie. analysis.tests has exact ones.
+    gap = (values[rank] - values[1]).abs()
+    if gap.is_near(F64(tolerance), 1e-6) { continue }
+
+    is_withheld = gap < F64(tolerance)
+    expect output.contains("{label}withheld") == is_withheld
+    expect output.contains("The {name} eigenvalue is within") == is_withheld
+    if is_withheld { continue }
+
+    given = match numbers_after(label, output) {
+      [strike, dip] if rank == 0 => plain_model.upward_pole(strike, dip)
+      [trend, plunge] => plain_model.line(trend, plunge)
+      else => plain_model.line(0.0, 90.0)  // A horizontal plane's pole, or a vertical axis
+    }
+
+    // Rounding two angles to 0.1° moves a line by up to 0.0708°.
+    expected = plain_model.remaining_eigenvector(poles, values[1], values[2 - rank])
+    expect plain_model.degrees_between(given, expected) <= 0.071
+  }
+}
+
+test "the output for any layers agrees with a plain model" (
+  first: Layer,
+  others: List<Layer>,
+  tolerance: Tolerance,
+) with scenarios {
+  with_tool(() => {
+    expect_same_as_model([first] + others, tolerance)
+    expect_same_as_model([first] + others, 0)
+  })
+}
+
+// Generated angles lean toward the ends of their ranges, so these are drawn evenly.
+test "the output for clustered and for scattered layers agrees with a plain model" with scenarios {
+  var rng = random.new(1)
+  with_tool(() => {
+    for _ in 0..300 {
+      (strike, strike_spread) = (rng.below(3600), 1 + rng.below(3600))
+      dip = rng.below(901)
+      dip_spread = 1 + rng.below(901 - dip)
+      layers = List.filled_by(2 + rng.below(30), _ => Layer {
+        strike: Degrees((strike + rng.below(strike_spread)) % 3600).div(10, :down),
+        dip: Degrees(dip + rng.below(dip_spread)).div(10, :down),
+      })
+
+      expect_same_as_model(layers, [Tolerance(0), 0.01, 0.05, 0.3, 0.7][rng.below(5)])
+    }
   })
 }
