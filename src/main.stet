@@ -26,16 +26,22 @@ fn read_poles(file: cli.FileOrDash?) -> PoleSum {
     io.Reader.each_line returned _ and FieldFile.add_line never failed
   }
 
+  claim if fails BadLine(told) {
+    any FieldFile.add_line failed found { found == told }
+  }
+
   var measurements = FieldFile.new()
   spec var lines = List<List<u8>>()
   io.reader_or_stdin(file?.path()).each_line(line => {
     invariant measurements.lines == lines
+    invariant every earlier in lines { not layout.is_bad(earlier) }
 
     spec lines += line.parts('\r')
     measurements.add_line(line)
   })
 
-  // No claim can name the lines that `each_line` passes on, so this says that they all count.
+  // No claim can name the lines that `each_line` passes on, so these say that none is left out.
+  prove every line in lines { not layout.is_bad(line) }
   prove measurements.poles.is_sum_of(layout.poles_on(lines))
   measurements.poles
 }
