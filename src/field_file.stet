@@ -45,8 +45,10 @@ pub fn FieldFile.add_line(edit self, line: [u8]) {
 
     invariant 0 <= done and _rest.remaining() == parts[done..]
     invariant @lines == old @lines + parts[..done] and @lines_read == @lines.size
+
+    // Each line so far was good, and is in the sum.
     invariant every earlier in parts[..done] { not layout.is_bad(earlier) }
-    invariant @poles.is_sum_of(layout.poles_on(@lines))
+      and @poles.is_sum_of(layout.poles_on(@lines))
 
     proof layout.one_more_line(@poles, @lines, part)
     @lines_read += 1

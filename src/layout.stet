@@ -69,7 +69,6 @@ pub proof fn a_line_with_a_digit_is_never_skipped(line: [u8], digit: u8) {
 
   claim not may_be_skipped(line)
 
-  trimming_keeps(line.cut('#').0, digit)
   some_field_has(content_of(line), digit)
 }
 
@@ -83,12 +82,6 @@ proof fn some_field_has(content: [u8], digit: u8) {
   some_word_has(content, digit)
 }
 
-proof fn trimming_keeps(text: [u8], digit: u8) {
-  require '0' <= digit <= '9'
-
-  claim if text.has(digit) { text.trim().has(digit) }
-}
-
 proof fn some_part_has(text: [u8], separator: u8, digit: u8) {
   require '0' <= digit <= '9', separator != digit, text.has(digit)
   decreases text.size
@@ -96,11 +89,7 @@ proof fn some_part_has(text: [u8], separator: u8, digit: u8) {
   claim any part in text.parts(separator) { part.trim().has(digit) }
 
   end = text.find_or_end(separator)
-  if text[..end].has(digit) {
-    trimming_keeps(text[..end], digit)
-  } else {
-    some_part_has(text[end + 1..], separator, digit)
-  }
+  if not text[..end].has(digit) { some_part_has(text[end + 1..], separator, digit) }
 }
 
 proof fn some_word_has(text: [u8], digit: u8) {

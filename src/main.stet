@@ -33,15 +33,18 @@ fn read_poles(file: cli.FileOrDash?) -> PoleSum {
   var measurements = FieldFile.new()
   spec var lines = List<List<u8>>()
   io.reader_or_stdin(file?.path()).each_line(line => {
+    // Every line so far has been added.
     invariant measurements.lines == lines
-    invariant every earlier in lines { not layout.is_bad(earlier) }
 
     spec lines += line.parts('\r')
     measurements.add_line(line)
   })
 
-  // No claim can name the lines that `each_line` passes on, so these say that none is left out.
+  // No claim can name the lines that `each_line` passes on, so these two steps state the rules.
+  // None of them is bad.
   prove every line in lines { not layout.is_bad(line) }
+
+  // Each measurement among them counts once.
   prove measurements.poles.is_sum_of(layout.poles_on(lines))
   measurements.poles
 }
