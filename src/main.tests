@@ -58,6 +58,14 @@ test "the tolerance is 0.05 unless it's set" with scenarios {
   })
 }
 
+test "a mean plane that leads by exactly the tolerance is withheld" with scenarios {
+  // These layers are perpendicular, so the gap is (2687 - 2431) / 5120, which is 0.05.
+  input = "17 50\n".repeat(2687) + "197 40\n".repeat(2431) + "107 90\n".repeat(2)
+  with_tool(() => {
+    expect run_command("", input: input).stdout.contains("Mean plane:   withheld")
+  })
+}
+
 test "a bad tolerance is refused" with scenarios {
   with_tool(() => {
     for tolerance in ["-0.1", "1.1", "nan", "wide"] {
