@@ -1,3 +1,4 @@
+import random
 import vectors { vec3 }
 import ./attitude { Angle }
 import ./layers { Degrees, Dip, Layer, Strike }
@@ -98,4 +99,48 @@ test "scattered layers give the commonest one's plane and the rarest one's pole"
       }
     }
   }
+}
+
+// Perpendicular layers have exact eigenvalues, as above. With these totals, many of their gaps can
+// be written as a tolerance, even where the eigenvalues themselves have too many places.
+test "a tolerance that just covers the true gap withholds, and one just below it doesn't" {
+  var rng = random.new(1)
+  for _ in 0..1000 {
+    total = (1 << (2 + rng.below(11))) * [1, 5][rng.below(2)]
+    first = rng.below(total + 1)
+    second = rng.below(total - first + 1)
+    counts = [first, second, total - first - second].sorted()
+
+    (strike, dip) = (Degrees(rng.below(180)), Degrees(rng.below(91)))
+    perpendicular: List<Layer> = [
+      Layer { strike, dip },
+      Layer { strike: strike + 180, dip: 90 - dip },
+      Layer { strike: strike + 90, dip: 90 },
+    ]
+
+    var poles = PoleSum {}
+    for at, layer in perpendicular {
+      pole = layer.pole()
+      for _ in 0..counts[at] { poles = poles.plus(pole) }
+    }
+
+    (plane_lead, axis_lead) = (counts[2] - counts[1], counts[1] - counts[0])
+    expect analyze(poles, at_least(plane_lead, total)).mean_plane is :withheld
+    expect analyze(poles, at_least(axis_lead, total)).fold_axis is :withheld
+    if plane_lead > 0 {
+      expect analyze(poles, just_below(plane_lead, total)).mean_plane is :found(_)
+    }
+
+    if axis_lead > 0 {
+      expect analyze(poles, just_below(axis_lead, total)).fold_axis is :found(_)
+    }
+  }
+}
+
+fn at_least(part: Int, total: Int) -> Tolerance {
+  Tolerance.units((part * 1_000_000_000).ceil_div(total))
+}
+
+fn just_below(part: Int, total: Int) -> Tolerance {
+  Tolerance.units(part * 1_000_000_000 / total - 1)
 }
