@@ -20,8 +20,8 @@
 - A horizontal mean plane is given no strike, and a vertical fold axis no trend.
 - A vertical mean plane's strike, and a horizontal fold axis's trend, is the one below 180°.
 - Angles in the file are rounded to nine decimal places before their range is checked.
-- Eigenvalues are compared at nine decimal places, and printed at four. A gap that equals the
-  tolerance is withheld.
+- Eigenvalues are compared at ten decimal places, and printed at four. A gap that equals the
+  tolerance is withheld, and so is one that's 0.0000000001 over it, which may be rounding error.
 - A tolerance below 0.00000001 acts as that, so that rounding error never yields a direction.
 - Only the first bad line is reported.
 - Lines may end with LF, CR LF or CR. The heading may be in any case, and may be repeated.

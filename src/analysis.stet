@@ -4,17 +4,20 @@ import ./attitude { Line, Plane, line_along, plane_with_pole }
 import ./eigen { Eigenpair, eigenpairs }
 import ./tensor { PoleSum }
 
-// Eigenvalues are compared as exact decimals, so that rounding error doesn't settle a tie with the
-// tolerance.
-pub type Fraction = Decimal(9)
+// Eigenvalues are compared as exact decimals. They have one more place than a tolerance, and that
+// place takes up their rounding error.
+pub type Fraction = Decimal(10)
 pub type Eigenvalue = Fraction where 0 <= it <= 1
-pub type Tolerance = Fraction where 0 <= it <= 1
+pub type Tolerance = Decimal(9) where 0 <= it <= 1
 
 // Readings of one flat layer that scatter by 5° almost never make a gap this wide.
 pub const default_tolerance: Tolerance = 0.05
 
-// Equal eigenvalues may round apart, so even a tolerance of 0 has to cover this much.
-const rounding_tolerance: Tolerance = 0.00000001
+// Across a narrower gap, rounding error could turn the vectors enough to show in the answer.
+const min_tolerance: Tolerance = 0.00000001
+
+// Two eigenvalues may round apart by this much, which mustn't settle a tie with the tolerance.
+const rounding_error: Fraction = 0.0000000001
 
 pub type Finding<T> = found(T) | withheld
 
@@ -23,14 +26,14 @@ pub data Analysis {
   largest: Eigenvalue,
   middle: Eigenvalue,
   smallest: Eigenvalue,
-  tolerance: Tolerance,  // This is the one that was applied.
+  tolerance: Fraction,  // This is the one that was applied.
   mean_plane: Finding<Plane>,
   fold_axis: Finding<Line>,
 }
 
 data PrincipalAxis { value: Eigenvalue, vector: Vec3<F64> }
 
-// Whether this is the pair's eigenvalue, to the nine places at which they're compared.
+// Whether this is the pair's eigenvalue, to the ten places at which they're compared.
 spec fn has_value(pair: Eigenpair, value: Eigenvalue) -> Bool {
   Fraction.from_float(pair.value, :half_even) == value
 }
@@ -40,9 +43,12 @@ pub fn analyze(poles: PoleSum, requested: Tolerance) -> Analysis {
 
   claim result.count == poles.count
   claim result.largest >= result.middle >= result.smallest
-  claim result.tolerance == max(requested, 0.00000001)
-  claim (result.mean_plane is :withheld) == (result.largest - result.middle <= result.tolerance)
-  claim (result.fold_axis is :withheld) == (result.middle - result.smallest <= result.tolerance)
+  claim result.tolerance.units == 10 * max(requested, 0.00000001).units  // It has one more place.
+
+  claim (result.mean_plane is :withheld)
+    == (result.largest - result.middle <= result.tolerance + 0.0000000001)
+  claim (result.fold_axis is :withheld)
+    == (result.middle - result.smallest <= result.tolerance + 0.0000000001)
 
   // Whatever the tolerance, a tie never yields a direction, since any other would do as well.
   claim if result.largest == result.middle { result.mean_plane is :withheld }
@@ -69,7 +75,7 @@ pub fn analyze(poles: PoleSum, requested: Tolerance) -> Analysis {
   var axes = eigenpairs(poles.mean()).map(pair => principal_axis(pair))
   axes.sort_by(axis => axis.value)
   (smallest, middle, largest) = (axes[0], axes[1], axes[2])
-  tolerance = max(requested, rounding_tolerance)
+  tolerance = Fraction.units(10 * max(requested, min_tolerance).units)
 
   Analysis {
     count: poles.count,
@@ -90,8 +96,8 @@ pub fn analyze(poles: PoleSum, requested: Tolerance) -> Analysis {
   }
 }
 
-fn nearly_equal(one: Eigenvalue, other: Eigenvalue, tolerance: Tolerance) -> Bool {
-  (one - other).abs() <= tolerance
+fn nearly_equal(one: Eigenvalue, other: Eigenvalue, tolerance: Fraction) -> Bool {
+  (one - other).abs() <= tolerance + rounding_error
 }
 
 fn principal_axis(pair: Eigenpair) -> PrincipalAxis {
