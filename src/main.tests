@@ -31,6 +31,13 @@ test "it reads a file or standard input" with scenarios {
   })
 }
 
+test "two spreadsheet exports can be joined, though each has a byte-order mark" with scenarios {
+  with_tool(() => {
+    joined = "\u{feff}strike,dip\r\n0,30\r\n" + "\u{feff}strike,dip\r\n180,30\r\n"
+    expect run_command("", input: joined) == run_command("fold")
+  })
+}
+
 test "the README's anticline" with scenarios {
   stdout = """
     Measurements: 8
