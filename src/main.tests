@@ -221,3 +221,46 @@ test "the output for clustered and for scattered layers agrees with a plain mode
     }
   })
 }
+
+type LineEnding = lf | cr_lf | cr
+
+// The ways in which an editor or a spreadsheet may save some layers.
+data SavedFile {
+  has_byte_order_mark: Bool,
+  has_title: Bool,
+  has_heading: Bool,
+  ending: LineEnding,
+  first: Layer,
+  others: List<Layer>,
+}
+
+fn SavedFile.layers(self) -> List<Layer> { [@first] + @others }
+
+fn SavedFile.contents(self) -> Text {
+  ending = match @ending {
+    :lf => "\n"
+    :cr_lf => "\r\n"
+    :cr => "\r"
+  }
+
+  var text = ""
+  if @has_byte_order_mark { text.add("\u{feff}") }
+  if @has_title { text.add("# day 1{ending}") }
+  if @has_heading { text.add("strike,dip{ending}") }
+  for layer in @layers() { text.add("{layer.strike},{layer.dip}{ending}") }
+  text
+}
+
+test "joined files give the answer for all their layers, however each was saved" (
+  first: SavedFile,
+  others: List<SavedFile>,
+) with scenarios {
+  files = [first] + others
+  joined = files.map(file => file.contents()).join("")
+  plain = files.flat_map(file => file.layers()).map(layer => "{layer.strike} {layer.dip}\n")
+  with_tool(() => {
+    outcome = run_command("", input: joined)
+    expect outcome.exit_code == 0
+    expect outcome == run_command("", input: plain.join(""))
+  })
+}
