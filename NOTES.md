@@ -25,3 +25,4 @@
 - A tolerance below 0.00000001 acts as that, so that rounding error never yields a direction.
 - Only the first bad line is reported.
 - Lines may end with LF, CR LF or CR. The heading may be in any case, and may be repeated.
+- A UTF-8 byte-order mark at the start of any line is ignored, so that exported files can be joined.

@@ -65,7 +65,9 @@ fn parse_line(line: [u8]) -> Layer? {
   claim if succeeds { result == layout.layer_on(line) }
 
   (before_comment, _) = line.cut('#')
-  content = before_comment.trim()
+
+  // Joining spreadsheets' exports leaves a byte-order mark at the start of each.
+  content = (before_comment.strip_prefix("\u{feff}") else before_comment).trim()
   if content.is_empty() { return none }
 
   [first, second] = fields(content) else fail Mistake.not_a_pair

@@ -26,6 +26,13 @@ test "a comment may be in any encoding" {
   expect parse_line(concat(["10 20 # 20", [0xb0]])) == Layer { strike: 10, dip: 20 }
 }
 
+test "a byte-order mark is ignored only at the start of a line" {
+  expect parse_line("\u{feff}10 20") == Layer { strike: 10, dip: 20 }
+  expect parse_line(each("\u{feff}", "\u{feff}# day 2", "\u{feff}strike,dip")) is none
+  expect parse_line("1\u{feff}0 20") fails :bad_strike
+  expect parse_line("10 \u{feff}20") fails :bad_dip
+}
+
 test "extra decimal places are rounded" {
   expect parse_line("29.999999999999996 90.00000000000001") == Layer { strike: 30, dip: 90 }
 }

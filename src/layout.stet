@@ -3,7 +3,11 @@
 import ./layers { Degrees, Layer, Pole }
 import ./tensor { PoleSum }
 
-spec fn content_of(line: [u8]) -> [u8] { line.cut('#').0.trim() }
+// What a line holds, apart from a byte-order mark at its start, its comment and the space around.
+spec fn content_of(line: [u8]) -> [u8] {
+  text = line.cut('#').0
+  if text.starts_with([0xef, 0xbb, 0xbf]) { text[3..].trim() } else { text.trim() }
+}
 
 // Fields are split at commas, or else at slashes, or else at spaces.
 pub spec fn fields_in(content: [u8]) -> List<List<u8>> {
