@@ -264,3 +264,33 @@ test "joined files give the answer for all their layers, however each was saved"
     expect outcome == run_command("", input: plain.join(""))
   })
 }
+
+// The proofs start once a line is handed to the reader, and end before a message is printed.
+test "the command counts every line however it's written, and names the first bad one"
+    with scenarios {
+  var rng = random.new(1)
+  paddings = ["", " ", "\t", "  "]
+  separators = [" ", "\t", ",", " , ", "/"]
+  comments = ["", "#", "# 10 20", "# limb, north/south "]
+  with_tool(() => {
+    var written = "", plain = ""
+    for line_number in 1..=120 {
+      expect run_command("", input: "{written}10 91\n400 0\n")
+        == refusal(1, "line {line_number}: the dip has to be a number from 0 to 90")
+
+      (before, after) = (paddings[rng.below(paddings.size)], paddings[rng.below(paddings.size)])
+      written.add(before)
+      if rng.below(4) > 0 {
+        (strike, dip) = (rng.below(361), rng.below(91))
+        written.add("{strike}{separators[rng.below(separators.size)]}{dip}")
+        plain.add("{strike} {dip}\n")
+      }
+
+      written.add("{after}{comments[rng.below(comments.size)]}\n")
+    }
+
+    outcome = run_command("", input: written)
+    expect outcome.stdout.starts_with("Measurements: {plain.count("\n")}\n")
+    expect outcome == run_command("", input: plain)
+  })
+}
