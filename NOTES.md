@@ -6,6 +6,13 @@
   layer, since their smallest eigenvalue is 0, however little they differ.
 - **Can a dip be over 90°, for an overturned layer?** It's taken that it can't, since the spec's dip
   is a downward tilt to the right. Accepting one would also let some swapped columns through.
+- **Should the tolerance depend on how many readings there are?** It's taken that it shouldn't, since
+  the spec only compares eigenvalues. But at the default, readings in wholly random directions get a
+  mean plane over 90% of the time if there are 10, and about 80% if there are 30. Meanwhile 1,000
+  exact readings of limbs 24° apart get no fold axis. A test of significance would mend both.
+- **Should a line that starts with `#` always be a comment?** It's taken that it is. So a spreadsheet
+  row such as `#VALUE!,35`, or a numbered one such as `#2 120 35`, is left out with no warning.
+  Needing a space after `#` would refuse those, but also a reading that's crossed out as `#120 35`.
 
 ## Rules that must always hold
 1. Flipping a pole never changes my answer, even for near-vertical layers.

@@ -11,7 +11,7 @@ pub table Mistake | message: Str {
 
 pub data BadLine { number: Int, mistake: Mistake }
 
-// What has been read so far. Only the sum is kept, so a file of any length fits in memory.
+// What has been read so far. Only the sum is kept, so this doesn't grow with the file.
 pub type FieldFile {
   pub readonly poles: PoleSum,
   lines_read: Int,
