@@ -93,6 +93,63 @@ test "input that's bad, empty or missing gives no answer" with scenarios {
   })
 }
 
+fn error_row_refusal(line_number: Int) -> CommandResult {
+  refusal(1, "line {line_number}: the strike is a spreadsheet's error value")
+}
+
+test "a row that starts with a spreadsheet's error value stops the run" with scenarios {
+  with_tool(() => {
+    write_file("fold.csv", "strike,dip\n#VALUE!,58\n#VALUE!,47\n#VALUE!,33\n8,29\n21,42\n29,55\n")
+    expect run_command("fold.csv") == error_row_refusal(2)
+
+    write_file("day2.csv", "120,35\r\n300,40\r\n\u{feff}#N/A,#N/A\r\n125,30\r\n")
+    expect run_command("day2.csv") == error_row_refusal(3)
+
+    expect run_command("", input: "# north bank\r120 35\r\r \t#DIV/0! 35\r300 40\r")
+      == error_row_refusal(4)
+    expect run_command("", input: "#NUM!/35") == error_row_refusal(1)
+    expect run_command(
+      "-t 0.1",
+      input: "120 35\n300 40\n#NULL! is what the sheet shows for a gap\n",
+    ) == error_row_refusal(3)
+  })
+}
+
+test "only the first bad line is reported, whether or not it's an error row" with scenarios {
+  with_tool(() => {
+    expect run_command("", input: "120,35\n#NAME?\n120,95\n") == error_row_refusal(2)
+    expect run_command("", input: "120,95\n#REF!,35\n")
+      == refusal(1, "line 1: the dip has to be a number from 0 to 90")
+  })
+}
+
+test "every other # starts a comment" with scenarios {
+  input = """
+    #strike dip
+    #NAME of outcrop: quarry
+    #NUMBER 4
+    # #N/A means not measured
+    ##VALUE!,35
+    #n/a
+    #120 35
+    #2 120 35
+    232 58 #N/A
+    29,55 #REF!
+
+    """
+  stdout = """
+    Measurements: 2
+    Eigenvalues:  0.6678  0.3322  0.0000
+    Mean plane:   strike 040.7°, dip 88.5°
+    Fold axis:    trend 041.2°, plunge 16.7°
+
+    """
+
+  with_tool(() => {
+    expect run_command("", input: input) == CommandResult { stdout }
+  })
+}
+
 test "a disk that fails never passes for the end of the file" with scenarios {
   with_tool(() => {
     write_file("long", "120 35\n".repeat(30_000))  // This takes several reads.
