@@ -3,10 +3,27 @@
 import ./layers { Degrees, Layer, Pole }
 import ./tensor { PoleSum }
 
+const blank_space = ascii_set(" \t\n\r\u{c}")
+
+spec fn without_byte_order_mark(text: [u8]) -> [u8] {
+  if text.starts_with([0xef, 0xbb, 0xbf]) { text[3..] } else { text }
+}
+
 // What a line holds, apart from a byte-order mark at its start, its comment and the space around.
-spec fn content_of(line: [u8]) -> [u8] {
-  text = line.cut('#').0
-  if text.starts_with([0xef, 0xbb, 0xbf]) { text[3..].trim() } else { text.trim() }
+spec fn content_of(line: [u8]) -> [u8] { without_byte_order_mark(line.cut('#').0).trim() }
+
+// What a spreadsheet writes in a cell whose formula failed.
+spec fn error_values() -> List<List<u8>> {
+  ["#N/A", "#VALUE!", "#REF!", "#DIV/0!", "#NAME?", "#NUM!", "#NULL!"].map(value => value.bytes)
+}
+
+// An error row starts with an error value, after any byte-order mark and blank space.
+pub spec fn is_error_row(line: [u8]) -> Bool {
+  opaque
+
+  any value in error_values() {
+    without_byte_order_mark(line).trim_start_chars(blank_space).starts_with(value)
+  }
 }
 
 // Fields are split at commas, or else at slashes, or else at spaces.
@@ -18,8 +35,11 @@ pub spec fn fields_in(content: [u8]) -> List<List<u8>> {
   content.word_list()
 }
 
-// A line may be skipped if it's blank or the whole heading, apart from any comment.
+// A line may be skipped if it's blank or the whole heading, apart from any comment. An error row
+// only looks like a comment.
 pub spec fn may_be_skipped(line: [u8]) -> Bool {
+  if is_error_row(line) { return false }
+
   fields = fields_in(content_of(line))
   content_of(line).size == 0
     or (fields.size == 2
@@ -65,6 +85,26 @@ pub proof fn one_more_line(sum: PoleSum, lines: [List<u8>], line: [u8]) {
   prove if layer_on(line) is some(layer) and layer.pole() returns pole {
     poles_on(lines + [line]) == poles_on(lines) + [pole]
   }
+}
+
+// A row whose strike is an error value stands for someone's measurement, so it always stops the
+// run.
+pub proof fn a_failed_strike_is_always_bad(mark: [u8], space: [u8], value: [u8], rest: [u8]) {
+  require mark.size == 0 or mark == [0xef, 0xbb, 0xbf]
+  require every byte in space { byte.is_space() }
+  require error_values().has(value)
+
+  claim is_bad(mark + space + value + rest)
+
+  line = mark + space + value + rest
+  prove value.size > 0 and value[0] == '#'
+  prove without_byte_order_mark(line) == space + value + rest
+  prove (space + value + rest).trim_start_chars(blank_space) == value + rest
+  prove is_error_row(line)
+  prove line.cut('#').0 == mark + space
+  prove without_byte_order_mark(mark + space) == space
+  prove content_of(line).size == 0
+  prove layer_on(line) is none
 }
 
 // A line with a digit outside its comment may be someone's measurement, so it's never skipped.

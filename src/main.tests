@@ -279,7 +279,11 @@ test "the output for clustered and for scattered layers agrees with a plain mode
   })
 }
 
-type LineEnding = lf | cr_lf | cr
+table LineEnding | characters: Str {
+  lf             | "\n"
+  cr_lf          | "\r\n"
+  cr             | "\r"
+}
 
 // The ways in which an editor or a spreadsheet may save some layers.
 data SavedFile {
@@ -294,12 +298,7 @@ data SavedFile {
 fn SavedFile.layers(self) -> List<Layer> { [@first] + @others }
 
 fn SavedFile.contents(self) -> Text {
-  ending = match @ending {
-    :lf => "\n"
-    :cr_lf => "\r\n"
-    :cr => "\r"
-  }
-
+  ending = @ending.characters
   var text = ""
   if @has_byte_order_mark { text.add("\u{feff}") }
   if @has_title { text.add("# day 1{ending}") }
@@ -349,5 +348,75 @@ test "the command counts every line however it's written, and names the first ba
     outcome = run_command("", input: written)
     expect outcome.stdout.starts_with("Measurements: {plain.count("\n")}\n")
     expect outcome == run_command("", input: plain)
+  })
+}
+
+table ErrorValue   | spelling: Str {
+  not_available    | "#N/A"
+  value            | "#VALUE!"
+  reference        | "#REF!"
+  division_by_zero | "#DIV/0!"
+  unknown_name     | "#NAME?"
+  number           | "#NUM!"
+  null             | "#NULL!"
+}
+
+table Indent | characters: Str {
+  flush      | ""
+  spaces     | "  "
+  mixed      | "\t \u{c}"
+}
+
+// Each row but a bad dip has an error value in it, or something like one.
+type RowKind = failed_strike | bad_dip | remark_on(Layer) | crossed_out | lowercase | cut_short
+
+data Row {
+  kind: RowKind,
+  has_byte_order_mark: Bool,
+  indent: Indent,
+  error: ErrorValue,
+  rest: List<u8>,
+  ending: LineEnding,
+}
+
+fn Row.contents(self) -> List<u8> {
+  error = @error.spelling
+  start = match @kind {
+    :failed_strike => "{error}"
+    :bad_dip => "120,95 #"
+    :remark_on(layer) => "{layer.strike},{layer.dip} {error}"
+    :crossed_out => "#{error}"
+    :lowercase => error.lower_ascii()
+    :cut_short => "{error[..error.size - 1]} "
+  }
+
+  mark = if @has_byte_order_mark { "\u{feff}" } else { "" }
+  rest = @rest.filter(byte => byte is not '\n' | '\r')
+  concat([mark, @indent.characters, start, rest, @ending.characters])
+}
+
+test "a file is answered for its measurements, unless it has an error row or another bad line" (
+  rows: List<Row>,
+) with scenarios {
+  with_tool(() => {
+    var written = List<u8>(), plain = "", line_number = 1
+    for row in rows {
+      outcome = run_command("", input: written + row.contents() + concat(["400 0\n#N/A"]))
+      match row.kind {
+        :failed_strike => expect outcome == error_row_refusal(line_number)
+        :bad_dip => expect outcome
+          == refusal(1, "line {line_number}: the dip has to be a number from 0 to 90")
+        else => {
+          written.extend(row.contents())
+          line_number += 1
+          expect outcome
+            == refusal(1, "line {line_number}: the strike has to be a number from 0 to 360")
+        }
+      }
+
+      if row.kind is :remark_on(layer) { plain.add("{layer.strike} {layer.dip}\n") }
+    }
+
+    expect run_command("", input: written) == run_command("", input: plain)
   })
 }
