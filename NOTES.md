@@ -10,9 +10,6 @@
   the spec only compares eigenvalues. But at the default, readings in wholly random directions get a
   mean plane over 90% of the time if there are 10, and about 80% if there are 30. Meanwhile 1,000
   exact readings of limbs 24° apart get no fold axis. A test of significance would mend both.
-- **Should a line that starts with `#` always be a comment?** It's taken that it is. So a spreadsheet
-  row such as `#VALUE!,35`, or a numbered one such as `#2 120 35`, is left out with no warning.
-  Needing a space after `#` would refuse those, but also a reading that's crossed out as `#120 35`.
 
 ## Rules that must always hold
 1. Flipping a pole never changes my answer, even for near-vertical layers.
@@ -21,6 +18,8 @@
    told why. Any other direction is given.
 4. Every measurement in my file counts once, in whatever order I wrote them.
 5. A line that can't be read is never skipped or guessed at. I get its number, and no answer.
+6. A row that starts with one of the seven error values in README.md is never skipped. I get the
+   number of the first bad line, and no answer. Every other `#` starts a comment.
 
 ## Other rules that a user would notice
 - Results are rounded to 0.1°, and the next two rules go by the rounded angle.

@@ -7,7 +7,13 @@ pub table Mistake | message: Str {
   not_a_pair      | "expected a strike and a dip, such as 120 35"
   bad_strike      | "the strike has to be a number from 0 to 360"
   bad_dip         | "the dip has to be a number from 0 to 90"
+  error_value     | "the strike is a spreadsheet's error value"
 }
+
+// A spreadsheet writes one of these where a formula failed.
+const error_values: List<Text> = [
+  "#N/A", "#VALUE!", "#REF!", "#DIV/0!", "#NAME?", "#NUM!", "#NULL!",
+]
 
 pub data BadLine { number: Int, mistake: Mistake }
 
@@ -63,12 +69,16 @@ fn parse_line(line: [u8]) -> Layer? {
   claim fails == layout.is_bad(line)
   claim if succeeds { (result is none) == layout.may_be_skipped(line) }
   claim if succeeds { result == layout.layer_on(line) }
+  claim if fails mistake {
+    (mistake == Mistake.error_value) == layout.is_error_row(line)
+  }
 
   (before_comment, _) = line.cut('#')
-
-  // Joining spreadsheets' exports leaves a byte-order mark at the start of each.
-  content = (before_comment.strip_prefix("\u{feff}") else before_comment).trim()
-  if content.is_empty() { return none }
+  content = without_mark(before_comment).trim()
+  if content.is_empty() {
+    if starts_with_error_value(line) { fail Mistake.error_value }
+    return none
+  }
 
   [first, second] = fields(content) else fail Mistake.not_a_pair
   if first.equals_no_case_ascii("strike") and second.equals_no_case_ascii("dip") { return none }
@@ -78,6 +88,16 @@ fn parse_line(line: [u8]) -> Layer? {
     dip: parse_dip(second) else fail Mistake.bad_dip,
   }
 }
+
+fn starts_with_error_value(line: [u8]) -> Bool {
+  claim result == layout.is_error_row(line)
+
+  text = without_mark(line).trim_start()
+  error_values.any(value => text.starts_with(value))
+}
+
+// Joining spreadsheets' exports leaves a byte-order mark at the start of each.
+fn without_mark(text: [u8]) -> [u8] { text.strip_prefix("\u{feff}") else text }
 
 // A line has one kind of separator, so "120,5 30" with its decimal comma isn't read as 120 and 5.
 fn fields(content: [u8]) -> List<[u8]> {

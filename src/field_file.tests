@@ -22,6 +22,19 @@ test "half a heading is refused, and so is one that's reversed, misspelled or to
   expect parse_line(each("strike", "dip", "strike dip 35", "120 strike dip")) fails :not_a_pair
 }
 
+test "an error value is refused whatever follows it" {
+  value = each("#N/A", "#VALUE!", "#REF!", "#DIV/0!", "#NAME?", "#NUM!", "#NULL!")
+  line = each("", " \t", "\u{feff}", "\u{feff} ") + value + each("", ",35", "x", " # note")
+  expect parse_line(line) fails :error_value
+}
+
+test "an error value that isn't listed, or isn't first, is a comment" {
+  expect parse_line(each("#WERT!,35", "#SPILL!,35", "#Value!,35", "#N/", "strike,dip #N/A")) is none
+  expect parse_line("120 35 #N/A") == Layer { strike: 120, dip: 35 }
+  expect parse_line("120,#N/A") fails :bad_dip
+  expect parse_line(each("120 #N/A", "\"#N/A\",35", " \u{feff}#N/A,35")) fails :not_a_pair
+}
+
 test "a comment may be in any encoding" {
   expect parse_line(concat(["10 20 # 20", [0xb0]])) == Layer { strike: 10, dip: 20 }
 }

@@ -11,7 +11,8 @@ import ./tensor { PoleSum }
 // Finds the mean plane and the fold axis of measured rock layers.
 //
 // Each line of FILE has a strike (0 to 360) and a dip (0 to 90) in degrees, as in "120 35", with
-// the dip to the right of the strike. A # starts a comment.
+// the dip to the right of the strike. A # starts a comment, but a line that starts with a
+// spreadsheet's error value, such as #N/A, is refused.
 data Options {
   file: cli.FileOrDash?,  // the measurements, or else standard input is read
   // withhold a result whose eigenvalue is within GAP of the middle one
