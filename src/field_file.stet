@@ -50,6 +50,8 @@ pub fn FieldFile.add_line(edit self, line: [u8]) {
     spec done = parts.size - _rest.remaining().size
 
     invariant 0 <= done and _rest.remaining() == parts[done..]
+
+    // Each line so far has been counted, so a bad one gets its own number.
     invariant @lines == old @lines + parts[..done] and @lines_read == @lines.size
 
     // Each line so far was good, and is in the sum.

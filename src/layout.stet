@@ -98,13 +98,11 @@ pub proof fn a_failed_strike_is_always_bad(mark: [u8], space: [u8], value: [u8],
 
   line = mark + space + value + rest
   prove value.size > 0 and value[0] == '#'
-  prove without_byte_order_mark(line) == space + value + rest
-  prove (space + value + rest).trim_start_chars(blank_space) == value + rest
   prove is_error_row(line)
+
+  // Nothing before the # could be read as a measurement.
   prove line.cut('#').0 == mark + space
   prove without_byte_order_mark(mark + space) == space
-  prove content_of(line).size == 0
-  prove layer_on(line) is none
 }
 
 // A line with a digit outside its comment may be someone's measurement, so it's never skipped.
