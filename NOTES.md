@@ -7,11 +7,17 @@ None.
 1. Flipping a pole never changes my answer, even for near-vertical layers.
 2. The mean plane and the fold axis are those of my layers, with the dip to the right of the strike.
 3. I'm never given a direction whose eigenvalue is within my tolerance of the middle one, and I'm
-   told why. Any other direction is given.
+   told why. Any other direction is given, unless rule 7 withholds it.
 4. Every measurement in my file counts once, in whatever order I wrote them.
 5. A line that can't be read is never skipped or guessed at. I get its number, and no answer.
 6. A row that starts with one of the seven error values in README.md is never skipped. I get the
    number of the first bad line, and no answer. Every other `#` starts a comment.
+7. With `--within`, I'm never given a direction that has no margin, or whose margin is over my
+   angle, and I'm told why.
+8. A line counts under "it would be withheld without" exactly when deleting it makes the tolerance
+   withhold that result.
+9. Neither `--margins` nor `--within` changes the count, the eigenvalues or a direction that's
+   given. Flipping poles changes nothing, and reordering changes only the line numbers.
 
 ## Other rules that a user would notice
 - Results are rounded to 0.1°, and the next two rules go by the rounded angle. One that's exactly
@@ -28,3 +34,6 @@ None.
 - Lines may end with LF, CR LF or CR. The heading may be in any case, and may be repeated.
 - A file whose lines all end in a lone CR may be held in memory whole.
 - A UTF-8 byte-order mark at the start of any line is ignored, so that exported files can be joined.
+- Measurements are held in memory only with `--margins` or `--within`. A million then take seconds.
+- `--within` counts the decimal places of its angle's value, as `--tolerance` does. So `10.50` is
+  taken as 10.5, and `10.55` is a bad option.
