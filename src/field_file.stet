@@ -1,5 +1,5 @@
 // Reads a file of measurements, which has a strike and a dip on each line.
-import ./layers { Degrees, Dip, Layer, Strike }
+import ./layers { Degrees, Dip, Layer, Pole, Strike }
 import ./layout
 import ./tensor { PoleSum }
 
@@ -17,19 +17,29 @@ const error_values: List<Text> = [
 
 pub data BadLine { number: Int, mistake: Mistake }
 
-// What has been read so far. Only the sum is kept, so this doesn't grow with the file.
+pub data Measurement { line_number: Int, pole: Pole }
+
+// What has been read so far. Unless it keeps the measurements, it doesn't grow with the file.
 pub type FieldFile {
   pub readonly poles: PoleSum,
+  pub readonly keeps_measurements: Bool,
+  pub readonly measurements: List<Measurement>,
   lines_read: Int,
   pub readonly lines: ProofOnly<List<List<u8>>>,
 }
   claim @lines_read == @lines.size
   claim @poles.is_sum_of(layout.poles_on(@lines))
 
-pub fn FieldFile.new() -> FieldFile {
+pub fn FieldFile.new(keeps_measurements: Bool = false) -> FieldFile {
   claim result.lines.size == 0
 
-  FieldFile { poles: PoleSum {}, lines_read: 0, lines: proof_only([]) }
+  FieldFile {
+    poles: PoleSum {},
+    keeps_measurements,
+    measurements: [],
+    lines_read: 0,
+    lines: proof_only([]),
+  }
 }
 
 pub fn FieldFile.add_line(edit self, line: [u8]) {
@@ -62,7 +72,13 @@ pub fn FieldFile.add_line(edit self, line: [u8]) {
     @lines_read += 1
     @lines = proof_only(@lines + [part])
     layer = parse_line(part) catch mistake { fail BadLine { number: @lines_read, mistake } }
-    if layer is some(measured) { @poles = @poles.plus(measured.pole()) }
+    if layer is some(measured) {
+      pole = measured.pole()
+      @poles = @poles.plus(pole)
+      if @keeps_measurements {
+        @measurements.push(Measurement { line_number: @lines_read, pole })
+      }
+    }
   }
 }
 

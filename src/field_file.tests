@@ -97,3 +97,19 @@ test "a damaged line is counted or refused, unless it became a comment" (positio
   file.add_line(line) catch _ { return }
   expect file.poles.count == if line[0] == '#' { 0 } else { 1 }
 }
+
+test "measurements are kept only on request, with the numbers that a refusal would give" {
+  var kept = FieldFile.new(keeps_measurements: true), summed = FieldFile.new()
+  for line in ["strike dip", "10 20\r\r10 20", "# hinge", "30 40"] {
+    kept.add_line(line)
+    summed.add_line(line)
+  }
+
+  (limb, hinge) = (Layer { strike: 10, dip: 20 }.pole(), Layer { strike: 30, dip: 40 }.pole())
+  expect kept.measurements == [
+    Measurement { line_number: 2, pole: limb },
+    Measurement { line_number: 4, pole: limb },
+    Measurement { line_number: 6, pole: hinge },
+  ]
+  expect summed.measurements.is_empty() and summed.poles == kept.poles
+}
