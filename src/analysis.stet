@@ -29,6 +29,18 @@ pub data Analysis {
   tolerance: Fraction,  // This is the one that was applied.
   mean_plane: Finding<Plane>,
   fold_axis: Finding<Line>,
+  largest_vector: Vec3<F64>,
+  smallest_vector: Vec3<F64>,
+}
+
+pub type Direction = mean_plane | fold_axis
+
+// The mean plane's pole or the fold axis, before it's rounded. Returns none if it's withheld.
+pub fn Analysis.vector(self, direction: Direction) -> Vec3<F64>? {
+  match direction {
+    :mean_plane => if @mean_plane is :withheld { none } else { @largest_vector }
+    :fold_axis => if @fold_axis is :withheld { none } else { @smallest_vector }
+  }
 }
 
 data PrincipalAxis { value: Eigenvalue, vector: Vec3<F64> }
@@ -93,6 +105,8 @@ pub fn analyze(poles: PoleSum, requested: Tolerance) -> Analysis {
     } else {
       :found(line_along(smallest.vector))
     },
+    largest_vector: largest.vector,
+    smallest_vector: smallest.vector,
   }
 }
 

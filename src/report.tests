@@ -1,3 +1,5 @@
+import vectors { vec3 }
+
 const fold = Analysis {
   count: 12,
   largest: 0.74996,
@@ -6,6 +8,8 @@ const fold = Analysis {
   tolerance: 0.05,
   mean_plane: :found(:dipping(5, 20.5)),
   fold_axis: :found(:plunging(95, 8)),
+  largest_vector: vec3(0.031, -0.349, 0.937),
+  smallest_vector: vec3(-0.086, 0.986, 0.139),
 }
 
 test "both results are given" {

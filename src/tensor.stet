@@ -44,6 +44,19 @@ pub fn PoleSum.plus(self, pole: Pole) -> PoleSum {
   }
 }
 
+// Nothing is rounded, so this is just the sum that there would have been without the pole.
+pub fn PoleSum.minus(self, pole: Pole) -> PoleSum {
+  PoleSum {
+    count: @count - 1,
+    north_north: @north_north - i128(pole.north) * pole.north,
+    north_east: @north_east - i128(pole.north) * pole.east,
+    north_down: @north_down - i128(pole.north) * pole.down,
+    east_east: @east_east - i128(pole.east) * pole.east,
+    east_down: @east_down - i128(pole.east) * pole.down,
+    down_down: @down_down - i128(pole.down) * pole.down,
+  }
+}
+
 pub fn PoleSum.mean(self) -> Matrix {
   require @count > 0
 

@@ -27,3 +27,11 @@ test "flipping and reordering poles leaves their sum alone" (choices: List<(Pole
   changed = choices.map(((pole, flips)) => if flips { pole.flipped() } else { pole })
   expect sum_of(changed.reversed()) == sum_of(poles)
 }
+
+test "taking a pole out leaves the sum of the others" (
+  before: List<Pole>,
+  pole: Pole,
+  after: List<Pole>,
+) {
+  expect sum_of(before + [pole] + after).minus(pole) == sum_of(before + after)
+}

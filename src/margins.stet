@@ -1,0 +1,75 @@
+// Finds how far a direction can be trusted, by leaving out each measurement in turn.
+import vectors { Vec3 }
+import ./analysis { Direction, Tolerance, analyze }
+import ./attitude { Angle }
+import ./field_file { FieldFile }
+
+// The angle between two directions, each of which is the same as its opposite.
+pub type Separation = Angle where 0 <= it <= 90
+
+// A turn keeps as many places as a pole's precision can fill. Unlike floats, these add up without
+// rounding, so the order of the lines can't tip a margin.
+type FineAngle = Decimal(12)
+type Turn = FineAngle where 0 <= it <= 90
+
+pub const min_measurements = 4
+
+// Line numbers are in rising order.
+pub type Margin =
+  | too_few
+  | withheld_without(lines: List<Int>)
+  | found(angle: Separation, largest_turn: Separation, lines: List<Int>)
+
+// What leaving out one line does to a result. There's no turn if the result is then withheld.
+data Omission { line_number: Int, turn: Turn? }
+
+// Returns none if the tolerance withholds the result.
+pub fn margin_of(direction: Direction, file: FieldFile, tolerance: Tolerance) -> Margin? {
+  require file.keeps_measurements, file.poles.count > 0
+
+  whole = try analyze(file.poles, tolerance).vector(direction)
+  if file.poles.count < min_measurements { return :too_few }
+
+  margin_from(file.measurements.map(left_out => {
+    rest = analyze(file.poles.minus(left_out.pole), tolerance)
+    Omission {
+      line_number: left_out.line_number,
+      turn: rest.vector(direction).map(vector => turn_between(whole, vector)),
+    }
+  }))
+}
+
+fn margin_from(omissions: [Omission]) -> Margin {
+  require omissions.size >= min_measurements
+
+  needed = lines_where(omissions, turn => turn is none)
+  if not needed.is_empty() { return :withheld_without(needed) }
+
+  turns = omissions.filter_map(omission => omission.turn)
+  largest = turns.map(turn => rounded(turn)).max() else panic("every line has a turn")
+  lines = lines_where(omissions, turn => turn is some(angle) and rounded(angle) == largest)
+  :found(margin_angle(turns), largest, lines)
+}
+
+fn lines_where(omissions: [Omission], counts: fn(Turn?) -> Bool) -> List<Int> {
+  omissions.filter(omission => counts(omission.turn)).map(omission => omission.line_number)
+}
+
+fn margin_angle(turns: [Turn]) -> Separation {
+  require turns.size >= min_measurements
+
+  square_degree = F64(FineAngle(1).units).powi(2)
+  squares = F64(turns.sum(turn => i128(turn.units) * turn.units)) / square_degree
+  degrees = 2.0 * (squares * F64(turns.size - 1) / F64(turns.size - 3)).sqrt()
+  min(Angle.from_float(degrees, :half_up) else panic("a margin is finite"), 90)
+}
+
+// An arc cosine would lose the tiny turns of a large survey.
+fn turn_between(one: Vec3<F64>, other: Vec3<F64>) -> Turn {
+  radians = one.cross(other).length().atan2(one.dot(other).abs())
+  FineAngle.from_float(radians.to_degrees(), :half_even) else panic("an eigenvector is finite")
+}
+
+fn rounded(turn: Turn) -> Separation {
+  Angle.from_decimal(turn, :half_up) else panic("a turn is at most 90°")
+}
