@@ -420,3 +420,43 @@ test "a file is answered for its measurements, unless it has an error row or ano
     expect run_command("", input: written) == run_command("", input: plain)
   })
 }
+
+test "margins go under each direction, with the lines that turn it most" with scenarios {
+  stdout = """
+    Measurements: 8
+    Eigenvalues:  0.6715  0.3283  0.0002
+    Mean plane:   strike 303.3°, dip 18.1°
+                  Margin: 57.3°
+                  It turns most, by 10.4°, without line 15.
+    Fold axis:    trend 041.4°, plunge 17.9°
+                  Margin: 1.7°
+                  It turns most, by 0.4°, without any one of lines 5, 10.
+
+    """
+
+  with_tool(() => {
+    write_file("traverse.txt", anticline)
+    expect run_command("--margins traverse.txt") == CommandResult { stdout }
+  })
+}
+
+const quarry = "strike,dip\r\n118,34\r\n123,37\r\n121,33\r\n# upper bench\r\n"
+  + "302,36\r\n116,38\r\n125,35\r\n119,31\r\n122,36\r\n"
+
+test "a fold that comes from one backward strike is traced to its line" with scenarios {
+  stdout = """
+    Measurements: 8
+    Eigenvalues:  0.8884  0.1109  0.0008
+    Mean plane:   strike 120.5°, dip 32.0°
+                  Margin: 8.2°
+                  It turns most, by 2.9°, without line 6.
+    Fold axis:    trend 121.3°, plunge 0.5°
+                  No margin: it would be withheld without line 6.
+
+    """
+
+  with_tool(() => {
+    write_file("quarry.csv", quarry)
+    expect run_command("quarry.csv --margins") == CommandResult { stdout }
+  })
+}

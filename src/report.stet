@@ -1,17 +1,20 @@
 // Words an analysis for the person who ran the command.
 import ./analysis { Analysis, Eigenvalue }
 import ./attitude { Bearing }
+import ./margins { Margin, min_measurements }
 
 // The lines of an explanation start under the values.
 const indent = "              "
 
-pub fn report(analysis: Analysis) -> Text {
+const max_listed_lines = 5
+
+pub fn report(analysis: Analysis, on_plane: Margin? = none, on_axis: Margin? = none) -> Text {
   values = [analysis.largest, analysis.middle, analysis.smallest].map(value => four_places(value))
   """
     Measurements: {analysis.count}
     Eigenvalues:  {values.join("  ")}
-    Mean plane:   {mean_plane(analysis)}
-    Fold axis:    {fold_axis(analysis)}
+    Mean plane:   {with_margin(mean_plane(analysis), on_plane)}
+    Fold axis:    {with_margin(fold_axis(analysis), on_axis)}
 
     """
 }
@@ -39,6 +42,28 @@ fn explanation(analysis: Analysis, rank: Str, meaning: Str) -> Text {
     {indent}The {rank} eigenvalue is within {tolerance} (the tolerance) of the middle one.
     {indent}{meaning}, so this would be mostly noise.
     """
+}
+
+fn with_margin(finding: Str, margin: Margin?) -> Text {
+  if margin is some(known) { "{finding}\n{indent}{margin_lines(known)}" } else { finding }
+}
+
+fn margin_lines(margin: Margin) -> Text {
+  match margin {
+    :too_few => "No margin: it needs at least {min_measurements} measurements."
+    :withheld_without(lines) => "No margin: it would be withheld without {any_one_of(lines)}."
+    :found(angle, turn, _) if turn == 0 => "Margin: {angle}°"
+    :found(angle, turn, lines) =>
+      "Margin: {angle}°\n{indent}It turns most, by {turn}°, without {any_one_of(lines)}."
+  }
+}
+
+fn any_one_of(lines: [Int]) -> Text {
+  if lines is [line] { return "line {line}" }
+
+  listed = lines.first_items(max_listed_lines).map(number => "{number}").join(", ")
+  if lines.size <= max_listed_lines { return "any one of lines {listed}" }
+  "any one of lines {listed} and {lines.size - max_listed_lines} more"
 }
 
 fn four_places(value: Eigenvalue) -> Text { F64(value).to_fixed(4) }

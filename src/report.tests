@@ -43,3 +43,14 @@ test "each withheld result is explained" {
 
       """
 }
+
+test "up to five lines are listed, and the rest are counted" {
+  expect any_one_of([6]) == "line 6"
+  expect any_one_of([2, 5]) == "any one of lines 2, 5"
+  expect any_one_of([2, 5, 9, 10, 1200]) == "any one of lines 2, 5, 9, 10, 1200"
+  expect any_one_of([2, 5, 9, 10, 11, 12]) == "any one of lines 2, 5, 9, 10, 11 and 1 more"
+}
+
+test "a turn of 0.0° isn't mentioned, though there may still be a margin" {
+  expect margin_lines(:found(0.2, 0, [1, 2, 3, 4])) == "Margin: 0.2°"
+}
