@@ -1,11 +1,11 @@
-// bedding [FILE] [--tolerance GAP] [--margins]
+// bedding [FILE] [--tolerance GAP] [--margins] [--within ANGLE]
 import cli
 import io
 import system
 import ./analysis { Tolerance, analyze, default_tolerance }
 import ./field_file { BadLine, FieldFile }
 import ./layout
-import ./margins { margin_of }
+import ./margins { Separation, judge }
 import ./report { report }
 
 // Finds the mean plane and the fold axis of measured rock layers.
@@ -21,9 +21,15 @@ data Options {
   // withhold a result whose eigenvalue is within GAP of the middle one
   tolerance: Tolerance = default_tolerance,
   margins: Bool,  // give each direction's margin of error, and the line to recheck
+  // give margins, and withhold a result that has none, or one over ANGLE degrees
+  margin_limit: Separation?,
 }
 
-Options is cli.Cli { file as "FILE", tolerance as "-t --tolerance GAP" }
+Options is cli.Cli {
+  file as "FILE", tolerance as "-t --tolerance GAP", margin_limit as "--within ANGLE"
+}
+
+fn Options.wants_margins(self) -> Bool { @margins or @margin_limit is not none }
 
 fn read_poles(file: cli.FileOrDash?, keeps_measurements: Bool) -> FieldFile {
   // A failure partway through the file is never taken for its end.
@@ -56,12 +62,12 @@ fn read_poles(file: cli.FileOrDash?, keeps_measurements: Bool) -> FieldFile {
 
 fn answer_for(file: FieldFile, options: Options) -> Text {
   analysis = analyze(file.poles, options.tolerance)
-  if not options.margins { return report(analysis) }
+  if not options.wants_margins() { return report(analysis) }
 
   report(
     analysis,
-    margin_of(:mean_plane, file, options.tolerance),
-    margin_of(:fold_axis, file, options.tolerance),
+    judge(:mean_plane, file, options.tolerance, options.margin_limit),
+    judge(:fold_axis, file, options.tolerance, options.margin_limit),
   )
 }
 
@@ -91,7 +97,7 @@ fn main() -> u8 {
   }
 
   options = cli.read<Options>("bedding") catch e { return cli.report(e) }
-  contents = read_poles(options.file, options.margins) catch e {
+  contents = read_poles(options.file, options.wants_margins()) catch e {
     return match e {
       BadLine(line) => complain(1, "line {line.number}: {line.mistake.message}")
       io.Error(reason) => complain(2, "{reason}")

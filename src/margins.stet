@@ -20,11 +20,29 @@ pub type Margin =
   | withheld_without(lines: List<Int>)
   | found(angle: Separation, largest_turn: Separation, lines: List<Int>)
 
+// What becomes of a result that passed the tolerance.
+pub type Verdict = accepted(Margin) | rejected(limit: Separation, margin: Margin)
+
 // What leaving out one line does to a result. There's no turn if the result is then withheld.
 data Omission { line_number: Int, turn: Turn? }
 
 // Returns none if the tolerance withholds the result.
-pub fn margin_of(direction: Direction, file: FieldFile, tolerance: Tolerance) -> Margin? {
+pub fn judge(
+  direction: Direction,
+  file: FieldFile,
+  tolerance: Tolerance,
+  limit: Separation?,
+) -> Verdict? {
+  margin = try margin_of(direction, file, tolerance)
+  if limit is some(widest) and not margin.is_within(widest) { return :rejected(widest, margin) }
+  :accepted(margin)
+}
+
+fn Margin.is_within(self, limit: Separation) -> Bool {
+  self is :found(angle, _, _) and angle <= limit
+}
+
+fn margin_of(direction: Direction, file: FieldFile, tolerance: Tolerance) -> Margin? {
   require file.keeps_measurements, file.poles.count > 0
 
   whole = try analyze(file.poles, tolerance).vector(direction)

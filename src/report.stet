@@ -1,20 +1,20 @@
 // Words an analysis for the person who ran the command.
 import ./analysis { Analysis, Eigenvalue }
 import ./attitude { Bearing }
-import ./margins { Margin, min_measurements }
+import ./margins { Margin, Verdict, min_measurements }
 
 // The lines of an explanation start under the values.
 const indent = "              "
 
 const max_listed_lines = 5
 
-pub fn report(analysis: Analysis, on_plane: Margin? = none, on_axis: Margin? = none) -> Text {
+pub fn report(analysis: Analysis, on_plane: Verdict? = none, on_axis: Verdict? = none) -> Text {
   values = [analysis.largest, analysis.middle, analysis.smallest].map(value => four_places(value))
   """
     Measurements: {analysis.count}
     Eigenvalues:  {values.join("  ")}
-    Mean plane:   {with_margin(mean_plane(analysis), on_plane)}
-    Fold axis:    {with_margin(fold_axis(analysis), on_axis)}
+    Mean plane:   {with_verdict(mean_plane(analysis), on_plane)}
+    Fold axis:    {with_verdict(fold_axis(analysis), on_axis)}
 
     """
 }
@@ -44,8 +44,16 @@ fn explanation(analysis: Analysis, rank: Str, meaning: Str) -> Text {
     """
 }
 
-fn with_margin(finding: Str, margin: Margin?) -> Text {
-  if margin is some(known) { "{finding}\n{indent}{margin_lines(known)}" } else { finding }
+fn with_verdict(finding: Str, verdict: Verdict?) -> Text {
+  match verdict {
+    none => finding
+    some(:accepted(margin)) => "{finding}\n{indent}{margin_lines(margin)}"
+    some(:rejected(limit, margin)) => """
+      withheld
+      {indent}The layers don't pin it down to within {limit}°.
+      {indent}{margin_lines(margin)}
+      """
+  }
 }
 
 fn margin_lines(margin: Margin) -> Text {
