@@ -590,3 +590,145 @@ test "with margins, input that's bad or empty still gives no answer" with scenar
     }
   })
 }
+
+// What's printed for the mean plane, and for the fold axis, each starting after its label.
+fn results_of(options: Str, lines: [Text]) -> List<Text> {
+  outcome = run_command(options, input: lines.join("\n"))
+  expect outcome.exit_code == 0 and outcome.stderr == ""
+
+  (_, some(both)) = outcome.stdout.cut_text("Mean plane:   ") else panic("it has each label")
+  (plane, some(axis)) = both.cut_text("Fold axis:    ") else panic("it has each label")
+  [plane, axis]
+}
+
+// The numbers that end a result, which are its first five lines and then the count of any others.
+fn named_lines(printed: Str) -> List<Int> {
+  (_, some(rest)) = printed.cut_text("without") else return []
+  rest.replace(",", " ").replace(".", " ").words().filter_map(word => word.to_int())
+}
+
+fn abbreviated(lines: [Int]) -> List<Int> {
+  if lines.size > 5 { lines[..5] + [lines.size - 5] } else { lines }
+}
+
+// Clustered or scattered readings, of which some are vertical and some are repeats.
+fn random_survey(edit rng: random.Rng, size: Int) -> List<Layer> {
+  (strike, strike_spread, dip) = (rng.below(360), 1 + rng.below(360), rng.below(91))
+  var layers = List<Layer>()
+  for at in 0..size {
+    fresh = Layer {
+      strike: Degrees((strike + rng.below(strike_spread)) % 360),
+      dip: if rng.below(5) == 0 { 90 } else { Degrees(dip + rng.below(91 - dip)) },
+    }
+
+    layers.push(if at > 0 and rng.below(5) == 0 { layers[rng.below(at)] } else { fresh })
+  }
+
+  layers
+}
+
+fn written_out(layers: [Layer]) -> List<Text> { layers.map(layer => "{layer.strike} {layer.dip}") }
+
+fn expect_margin_as_in_model(printed: Str, layers: [Layer], rank: Int) {
+  poles = layers.map(layer => plain_model.upward_pole(F64(layer.strike), F64(layer.dip)))
+  turns = plain_model.turns(poles, rank)
+  expect numbers_after("Margin:", printed)[0].is_near(plain_model.margin(turns), 0.05001)
+
+  // A halfway turn may round either way.
+  if turns.any(turn => (turn * 10.0).floor_mod(1.0).is_near(0.5, 1e-6)) { return }
+
+  tenths = turns.map(turn => (turn * 10.0).round())
+  largest = tenths.sorted_by(turn => -turn)[0]
+  expect printed.contains("It turns most") == (largest > 0.0)
+  if largest == 0.0 { return }
+
+  lines = List.filled_by(layers.size, at => at + 1).filter(line => tenths[line - 1] == largest)
+  expect printed.contains("by {(largest / 10.0).to_fixed(1)}°,")
+  expect named_lines(printed) == abbreviated(lines)
+}
+
+test "margins agree with deleting each line, and with a plain model" with scenarios {
+  var rng = random.new(1), with_margin = 0, without_margin = 0
+  with_tool(() => {
+    for _ in 0..250 {
+      layers = random_survey(edit rng, 4 + rng.below(9))
+      lines = written_out(layers)
+      options = "-t {[Tolerance(0), 0.01, 0.05, 0.3][rng.below(4)]}"
+      plain = results_of(options, lines)
+      shorter = List.filled_by(lines.size, at => results_of(options, lines[..at] + lines[at + 1..]))
+
+      for which, printed in results_of("{options} --margins", lines) {
+        needed = List
+          .filled_by(lines.size, at => at + 1)
+          .filter(line => shorter[line - 1][which].starts_with("withheld"))
+
+        expect printed.starts_with(plain[which])
+        if plain[which].starts_with("withheld") {
+          expect printed == plain[which]
+        } else if needed.is_empty() {
+          expect_margin_as_in_model(printed, layers, 2 * which)
+          with_margin += 1
+        } else {
+          expect printed.contains("No margin: it would be withheld without")
+          expect named_lines(printed) == abbreviated(needed)
+          without_margin += 1
+        }
+      }
+    }
+  })
+
+  expect with_margin >= 100 and without_margin >= 20  // The surveys did reach both cases.
+}
+
+test "--within gives a result unchanged if its printed margin passes, or else says why not" (
+  first: Layer,
+  others: List<Layer>,
+  limit: Separation,
+) with scenarios {
+  lines = written_out([first] + others)
+  reason = "withheld\n              The layers don't pin it down to within {limit}°."
+  with_tool(() => {
+    plain = run_command("-t 0", input: lines.join("\n")).stdout
+    for options in ["-t 0 --margins", "-t 0 --within {limit}"] {
+      expect run_command(options, input: lines.join("\n")).stdout.lines()[..2] == plain.lines()[..2]
+    }
+
+    expected = results_of("-t 0 --margins", lines).map(printed => {
+      passes = printed.contains("Margin:") and numbers_after("Margin:", printed)[0] <= F64(limit)
+      if passes or printed.starts_with("withheld") { return "{printed}" }
+      "{reason}{printed[printed.find_or_end('\n')..]}"
+    })
+
+    expect results_of("-t 0 --within {limit}", lines) == expected
+  })
+}
+
+test "flipping changes no margin, and reordering changes only the line numbers" with scenarios {
+  var rng = random.new(1)
+  with_tool(() => {
+    for _ in 0..200 {
+      layers = random_survey(edit rng, 1 + rng.below(20))
+      flipped = written_out(layers.map(layer => if layer.dip == 90 {
+        Layer { ..layer, strike: (layer.strike + 180) % 360 }
+      } else {
+        layer
+      }))
+
+      original = results_of("--margins", written_out(layers))
+      expect results_of("--margins", flipped) == original
+
+      var order = List.filled_by(layers.size, at => at)
+      rng.shuffle(edit order)
+      for which, printed in results_of("--margins", order.map(at => flipped[at])) {
+        expect printed.cut_text("without").0 == original[which].cut_text("without").0
+
+        (named, before) = (named_lines(printed), named_lines(original[which]))
+        if before.size > 5 {
+          expect named[5] == before[5]
+        } else {
+          expect named.map(line => order[line - 1] + 1).sorted() == before
+        }
+      }
+    }
+  })
+}

@@ -34,6 +34,26 @@ pub fn remaining_eigenvector(poles: [Vec3<F64>], one_value: F64, other_value: F6
   parts.sorted_by(part => part.length())[2]
 }
 
+// How far the vector of the largest eigenvalue (rank 0) or the smallest (rank 2) turns without each
+// pole.
+pub fn turns(poles: [Vec3<F64>], rank: Int) -> List<F64> {
+  whole = eigenvector(poles, rank)
+  List.filled_by(
+    poles.size,
+    at => degrees_between(whole, eigenvector(poles[..at] + poles[at + 1..], rank)),
+  )
+}
+
+pub fn margin(angles: [F64]) -> F64 {
+  count = F64(angles.size)
+  min(2.0 * (angles.sum(angle => angle * angle) * (count - 1.0) / (count - 3.0)).sqrt(), 90.0)
+}
+
+fn eigenvector(poles: [Vec3<F64>], rank: Int) -> Vec3<F64> {
+  values = eigenvalues(poles)
+  remaining_eigenvector(poles, values[1], values[2 - rank])
+}
+
 fn compass_axes() -> List<Vec3<F64>> {
   [vec3(1.0, 0.0, 0.0), vec3(0.0, 1.0, 0.0), vec3(0.0, 0.0, 1.0)]
 }
