@@ -29,9 +29,14 @@ pub type FieldFile {
 }
   claim @lines_read == @lines.size
   claim @poles.is_sum_of(layout.poles_on(@lines))
+  claim if @keeps_measurements {
+    layout.are_measurements_on(@measurements, @lines)
+  } else {
+    @measurements.is_empty()
+  }
 
 pub fn FieldFile.new(keeps_measurements: Bool = false) -> FieldFile {
-  claim result.lines.size == 0
+  claim result.lines.size == 0, result.keeps_measurements == keeps_measurements
 
   FieldFile {
     poles: PoleSum {},
@@ -46,6 +51,7 @@ pub fn FieldFile.add_line(edit self, line: [u8]) {
   spec parts = line.parts('\r')
   claim fails == any part in parts { layout.is_bad(part) }
   claim if succeeds { @lines == old @lines + parts }
+  claim @keeps_measurements == old @keeps_measurements
 
   // The number is that of the first bad line, counting from 1.
   claim if fails BadLine { number, .. } {
@@ -68,7 +74,17 @@ pub fn FieldFile.add_line(edit self, line: [u8]) {
     invariant every earlier in parts[..done] { not layout.is_bad(earlier) }
       and @poles.is_sum_of(layout.poles_on(@lines))
 
+    invariant if @keeps_measurements {
+      layout.are_measurements_on(@measurements, @lines)
+    } else {
+      @measurements.is_empty()
+    }
+
     proof layout.one_more_line(@poles, @lines, part)
+    if @keeps_measurements {
+      proof layout.one_more_measurement(@measurements, @lines, part)
+    }
+
     @lines_read += 1
     @lines = proof_only(@lines + [part])
     layer = parse_line(part) catch mistake { fail BadLine { number: @lines_read, mistake } }

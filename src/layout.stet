@@ -1,5 +1,6 @@
 // The file's layout as README.md gives it, for claims to use. It shares no code with the reader in
 // field_file.stet, so that a slip in one can't change the other.
+import ./field_file { Measurement }
 import ./layers { Degrees, Layer, Pole }
 import ./tensor { PoleSum }
 
@@ -68,6 +69,25 @@ pub spec fn poles_on(lines: [List<u8>]) -> List<Pole> {
   lines.flat_map(line => if layer_on(line) is some(layer) { [layer.pole()] } else { [] })
 }
 
+// Whether these are all the lines' measurements, in order, with the lines numbered from 1.
+pub spec fn are_measurements_on(kept: [Measurement], lines: [List<u8>]) -> Bool {
+  opaque
+
+  are_genuine = every one in kept {
+    1 <= one.line_number <= lines.size and poles_on([lines[one.line_number - 1]]) == [one.pole]
+  }
+
+  are_complete = every at, line in lines {
+    layer_on(line) is none or any one in kept { one.line_number == at + 1 }
+  }
+
+  are_in_order = every later in 0..kept.size {
+    every earlier in 0..later { kept[earlier].line_number < kept[later].line_number }
+  }
+
+  kept.size == poles_on(lines).size and are_genuine and are_complete and are_in_order
+}
+
 spec fn angle_in(field: [u8]) -> Degrees? {
   if field.size > Size.max_items() { return none }  // Only a proof's lists can be this long.
   Degrees.from_float(try field.to_float(), :half_even)
@@ -85,6 +105,22 @@ pub proof fn one_more_line(sum: PoleSum, lines: [List<u8>], line: [u8]) {
   prove if layer_on(line) is some(layer) and layer.pole() returns pole {
     poles_on(lines + [line]) == poles_on(lines) + [pole]
   }
+}
+
+// The same goes for the measurements that are kept.
+pub proof fn one_more_measurement(kept: [Measurement], lines: [List<u8>], line: [u8]) {
+  require are_measurements_on(kept, lines)
+
+  claim if layer_on(line) is none { are_measurements_on(kept, lines + [line]) }
+  claim if layer_on(line) is some(layer) and layer.pole() returns pole {
+    every next: Measurement {
+      if next.line_number == lines.size + 1 and next.pole == pole {
+        are_measurements_on(kept + [next], lines + [line])
+      }
+    }
+  }
+
+  prove poles_on(lines + [line]) == poles_on(lines) + poles_on([line])
 }
 
 // A row whose strike is an error value stands for someone's measurement, so it always stops the

@@ -37,6 +37,7 @@ fn read_poles(file: cli.FileOrDash?, keeps_measurements: Bool) -> FieldFile {
     io.Reader.each_line returned _ and FieldFile.add_line never failed
   }
 
+  claim if succeeds { result.keeps_measurements == keeps_measurements }
   claim if fails BadLine(told) {
     any FieldFile.add_line failed found { found == told }
   }
