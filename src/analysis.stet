@@ -35,8 +35,14 @@ pub data Analysis {
 
 pub type Direction = mean_plane | fold_axis
 
+pub spec fn Analysis.withholds(self, direction: Direction) -> Bool {
+  if direction is :mean_plane { @mean_plane is :withheld } else { @fold_axis is :withheld }
+}
+
 // The mean plane's pole or the fold axis, before it's rounded. Returns none if it's withheld.
 pub fn Analysis.vector(self, direction: Direction) -> Vec3<F64>? {
+  claim (result is none) == @withholds(direction)
+
   match direction {
     :mean_plane => if @mean_plane is :withheld { none } else { @largest_vector }
     :fold_axis => if @fold_axis is :withheld { none } else { @smallest_vector }
@@ -83,6 +89,13 @@ pub fn analyze(poles: PoleSum, requested: Tolerance) -> Analysis {
       has_value(pair, result.smallest) and line == line_along(pair.vector)
     }
   }
+
+  // Turns are measured on the vectors that those directions were rounded from.
+  claim if result.vector(:mean_plane) is some(pole) {
+    result.mean_plane == :found(plane_with_pole(pole))
+  }
+
+  claim if result.vector(:fold_axis) is some(axis) { result.fold_axis == :found(line_along(axis)) }
 
   var axes = eigenpairs(poles.mean()).map(pair => principal_axis(pair))
   axes.sort_by(axis => axis.value)

@@ -123,6 +123,20 @@ pub proof fn one_more_measurement(kept: [Measurement], lines: [List<u8>], line: 
   prove poles_on(lines + [line]) == poles_on(lines) + poles_on([line])
 }
 
+// Deleting a line takes its pole out of the sum, if it has one.
+pub proof fn one_line_fewer(sum: PoleSum, lines: [List<u8>], at: Int, rest: PoleSum) {
+  require 0 <= at < lines.size
+  require sum.is_sum_of(poles_on(lines)), rest.is_sum_of(poles_on(lines[..at] + lines[at + 1..]))
+
+  claim if layer_on(lines[at]) is none { rest == sum }
+  claim if poles_on([lines[at]]) is [pole] { sum.minus(pole) returns _ and sum.minus(pole) == rest }
+
+  (before, after) = (poles_on(lines[..at]), poles_on(lines[at + 1..]))
+  prove lines == lines[..at] + [lines[at]] + lines[at + 1..]
+  prove poles_on(lines) == before + poles_on([lines[at]]) + after
+  prove poles_on(lines[..at] + lines[at + 1..]) == before + after
+}
+
 // A row whose strike is an error value stands for someone's measurement, so it always stops the
 // run.
 pub proof fn a_failed_strike_is_always_bad(mark: [u8], space: [u8], value: [u8], rest: [u8]) {

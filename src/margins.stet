@@ -3,6 +3,7 @@ import vectors { Vec3 }
 import ./analysis { Direction, Tolerance, analyze }
 import ./attitude { Angle }
 import ./field_file { FieldFile }
+import ./layout
 
 // The angle between two directions, each of which is the same as its opposite.
 pub type Separation = Angle where 0 <= it <= 90
@@ -19,6 +20,10 @@ pub type Margin =
   | too_few
   | withheld_without(lines: List<Int>)
   | found(angle: Separation, largest_turn: Separation, lines: List<Int>)
+
+spec fn Margin.needs_line(self, number: Int) -> Bool {
+  self is :withheld_without(lines) and lines.has(number)
+}
 
 // What becomes of a result that passed the tolerance.
 pub type Verdict = accepted(Margin) | rejected(limit: Separation, margin: Margin)
@@ -45,20 +50,63 @@ fn Margin.is_within(self, limit: Separation) -> Bool {
 fn margin_of(direction: Direction, file: FieldFile, tolerance: Tolerance) -> Margin? {
   require file.keeps_measurements, file.poles.count > 0
 
+  claim (result is none) == analyze(file.poles, tolerance).withholds(direction)
+  claim if result is some(margin) { (margin is :too_few) == (file.poles.count < 4) }
+
+  // A measurement's line is named exactly when the others' sum is withheld, and no other line is.
+  claim if result is some(margin) and file.poles.count >= 4 {
+    every one in file.measurements {
+      if analyze(file.poles.minus(one.pole), tolerance) returns rest {
+        margin.needs_line(one.line_number) == rest.withholds(direction)
+      }
+    }
+  }
+
+  claim if result is some(:withheld_without(lines)) {
+    every line in lines {
+      any one in file.measurements { one.line_number == line }
+    }
+  }
+
   whole = try analyze(file.poles, tolerance).vector(direction)
   if file.poles.count < min_measurements { return :too_few }
 
-  margin_from(file.measurements.map(left_out => {
+  margin_from(omit_each(direction, file, tolerance, whole))
+}
+
+// `whole` is the direction's vector with nothing left out.
+fn omit_each(
+  direction: Direction,
+  file: FieldFile,
+  tolerance: Tolerance,
+  whole: Vec3<F64>,
+) -> List<Omission> {
+  claim result.size == file.measurements.size
+  claim every at, one in file.measurements { result[at].line_number == one.line_number }
+  claim every at, one in file.measurements {
+    if analyze(file.poles.minus(one.pole), tolerance) returns rest {
+      (result[at].turn is none) == rest.withholds(direction)
+    }
+  }
+
+  file.measurements.map(left_out => {
     rest = analyze(file.poles.minus(left_out.pole), tolerance)
     Omission {
       line_number: left_out.line_number,
       turn: rest.vector(direction).map(vector => turn_between(whole, vector)),
     }
-  }))
+  })
 }
 
 fn margin_from(omissions: [Omission]) -> Margin {
   require omissions.size >= min_measurements
+
+  claim result is not :too_few
+  claim (result is :withheld_without(_)) == any omission in omissions { omission.turn is none }
+  claim every line: Int {
+    result.needs_line(line)
+      == any omission in omissions { omission.line_number == line and omission.turn is none }
+  }
 
   needed = lines_where(omissions, turn => turn is none)
   if not needed.is_empty() { return :withheld_without(needed) }
@@ -90,4 +138,36 @@ fn turn_between(one: Vec3<F64>, other: Vec3<F64>) -> Turn {
 
 fn rounded(turn: Turn) -> Separation {
   Angle.from_decimal(turn, :half_up) else panic("a turn is at most 90°")
+}
+
+// A line is named exactly when reading the file again without it would withhold the result.
+pub proof fn a_line_is_named_if_deleting_it_withholds(
+  direction: Direction,
+  tolerance: Tolerance,
+  file: FieldFile,
+  number: Int,
+  shorter: FieldFile,
+) {
+  require file.keeps_measurements, file.poles.count >= 4, 1 <= number <= file.lines.size
+  require shorter.lines == file.lines[..number - 1] + file.lines[number..]
+
+  claim shorter.poles.count > 0
+  claim if margin_of(direction, file, tolerance) returns some(margin) {
+    if analyze(shorter.poles, tolerance) returns rest {
+      margin.needs_line(number) == rest.withholds(direction)
+    }
+  }
+
+  layout.one_line_fewer(file.poles, file.lines, number - 1, shorter.poles)
+  if layout.layer_on(file.lines[number - 1]) is none {
+    prove shorter.poles == file.poles
+    prove every one in file.measurements { one.line_number != number }
+  } else {
+    prove any one in file.measurements { one.line_number == number }
+    if file.measurements.first_where(one => one.line_number == number) is some(deleted) {
+      prove layout.poles_on([file.lines[number - 1]]) == [deleted.pole]
+      prove file.poles.minus(deleted.pole) returns _
+      prove file.poles.minus(deleted.pole) == shorter.poles
+    }
+  }
 }
