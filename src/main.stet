@@ -62,6 +62,20 @@ fn read_poles(file: cli.FileOrDash?, keeps_measurements: Bool) -> FieldFile {
 }
 
 fn answer_for(file: FieldFile, options: Options) -> Text {
+  require file.poles.count > 0, file.keeps_measurements == options.wants_margins()
+
+  // Neither option changes the analysis, and without them nothing is added to it.
+  claim result
+    == if options.margins or options.margin_limit is not none {
+      report(
+        analyze(file.poles, options.tolerance),
+        judge(:mean_plane, file, options.tolerance, options.margin_limit),
+        judge(:fold_axis, file, options.tolerance, options.margin_limit),
+      )
+    } else {
+      report(analyze(file.poles, options.tolerance))
+    }
+
   analysis = analyze(file.poles, options.tolerance)
   if not options.wants_margins() { return report(analysis) }
 

@@ -38,6 +38,23 @@ pub fn judge(
   tolerance: Tolerance,
   limit: Separation?,
 ) -> Verdict? {
+  require file.keeps_measurements, file.poles.count > 0
+
+  claim (result is none) == analyze(file.poles, tolerance).withholds(direction)
+
+  // With a limit, nothing is accepted that has no margin, or a wider one.
+  claim if result is some(:accepted(margin)) {
+    margin == margin_of(direction, file, tolerance)
+      and if limit is some(widest) { margin is :found(angle, _, _) and angle <= widest }
+  }
+
+  // Nothing else is rejected.
+  claim if result is some(:rejected(widest, margin)) {
+    margin == margin_of(direction, file, tolerance)
+      and widest == limit
+      and if margin is :found(angle, _, _) { angle > widest }
+  }
+
   margin = try margin_of(direction, file, tolerance)
   if limit is some(widest) and not margin.is_within(widest) { return :rejected(widest, margin) }
   :accepted(margin)

@@ -45,6 +45,10 @@ fn explanation(analysis: Analysis, rank: Str, meaning: Str) -> Text {
 }
 
 fn with_verdict(finding: Str, verdict: Verdict?) -> Text {
+  claim if verdict is none { result == finding }
+  claim if verdict is some(:accepted(_)) { result.starts_with("{finding}\n") }
+  claim if verdict is some(:rejected(_, _)) { result.starts_with("withheld\n") }
+
   match verdict {
     none => finding
     some(:accepted(margin)) => "{finding}\n{indent}{margin_lines(margin)}"
