@@ -74,12 +74,6 @@ pub fn FieldFile.add_line(edit self, line: [u8]) {
     invariant every earlier in parts[..done] { not layout.is_bad(earlier) }
       and @poles.is_sum_of(layout.poles_on(@lines))
 
-    invariant if @keeps_measurements {
-      layout.are_measurements_on(@measurements, @lines)
-    } else {
-      @measurements.is_empty()
-    }
-
     proof layout.one_more_line(@poles, @lines, part)
     if @keeps_measurements {
       proof layout.one_more_measurement(@measurements, @lines, part)

@@ -177,13 +177,12 @@ pub proof fn a_line_is_named_if_deleting_it_withholds(
 
   layout.one_line_fewer(file.poles, file.lines, number - 1, shorter.poles)
   if layout.layer_on(file.lines[number - 1]) is none {
+    // Deleting a line that has no measurement changes nothing, and such a line is never named.
     prove shorter.poles == file.poles
     prove every one in file.measurements { one.line_number != number }
   } else {
     prove any one in file.measurements { one.line_number == number }
     if file.measurements.first_where(one => one.line_number == number) is some(deleted) {
-      prove layout.poles_on([file.lines[number - 1]]) == [deleted.pole]
-      prove file.poles.minus(deleted.pole) returns _
       prove file.poles.minus(deleted.pole) == shorter.poles
     }
   }
