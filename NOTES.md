@@ -1,7 +1,9 @@
 # Notes
 
 ## Open questions about the spec
-None.
+- The ticket for `--row` doesn't mention a withheld result. Rules 3 and 7 still hold, so its
+  direction's fields are empty, and the report's explanation goes to standard error, under the
+  file's name. Is that where you want it?
 
 ## Rules that must always hold
 1. Flipping a pole never changes my answer, even for near-vertical layers.
@@ -18,6 +20,10 @@ None.
    withhold that result.
 9. Neither `--margins` nor `--within` changes the count, the eigenvalues or a direction that's
    given. Flipping poles changes nothing, and reordering changes only the line numbers.
+10. A row always has its eleven fields in the same order, so rows from different runs line up. With
+    `--row`, standard output holds that row and nothing else.
+11. A number that's in both the row and the report, for the same file and options, has the same
+    value in each.
 
 ## Other rules that a user would notice
 - Results are rounded to 0.1°, and the next two rules go by the rounded angle. One that's exactly
@@ -37,3 +43,6 @@ None.
 - Measurements are held in memory only with `--margins` or `--within`. A million then take seconds.
 - `--within` counts the decimal places of its angle's value, as `--tolerance` does. So `10.50` is
   taken as 10.5, and `10.55` is a bad option.
+- A result that `--within` withholds keeps its margin in the row, as it does in the report.
+- A row ends with LF. Its name has the very bytes that were typed, even if they aren't UTF-8, or
+  start with `=`, which a spreadsheet may take for a formula.
