@@ -78,7 +78,7 @@ fn any_one_of(lines: [Int]) -> Text {
   "any one of lines {listed} and {lines.size - max_listed_lines} more"
 }
 
-fn four_places(value: Eigenvalue) -> Text { F64(value).to_fixed(4) }
+pub fn four_places(value: Eigenvalue) -> Text { F64(value).to_fixed(4) }
 
 // Bearings have three digits before the point, as in a field notebook.
 fn compass(bearing: Bearing) -> Text { "{bearing.text().pad_start(5, '0')}°" }

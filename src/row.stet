@@ -1,0 +1,60 @@
+// Writes an analysis as one row of a spreadsheet, with commas between the fields.
+import ./analysis { Analysis }
+import ./margins { Verdict }
+import ./report { four_places }
+
+// The name is bytes, since a file's name needn't be UTF-8.
+pub fn row(name: [u8], analysis: Analysis, on_plane: Verdict?, on_axis: Verdict?) -> List<u8> {
+  concat([name_field(name), ",{number_fields(analysis, on_plane, on_axis).join(",")}\n"])
+}
+
+// The csv library would need UTF-8, and would also quote a name that starts with a byte-order mark.
+fn name_field(name: [u8]) -> List<u8> {
+  if not name.any(byte => byte is ',' | '"' | '\r' | '\n') { return name }
+  concat(["\"", name.replace("\"", "\"\""), "\""])
+}
+
+fn number_fields(analysis: Analysis, on_plane: Verdict?, on_axis: Verdict?) -> [Text; 10] {
+  (strike, dip) = strike_and_dip(analysis, on_plane)
+  (trend, plunge) = trend_and_plunge(analysis, on_axis)
+  [
+    "{analysis.count}",
+    four_places(analysis.largest),
+    four_places(analysis.middle),
+    four_places(analysis.smallest),
+    strike,
+    dip,
+    trend,
+    plunge,
+    margin_field(on_plane),
+    margin_field(on_axis),
+  ]
+}
+
+fn strike_and_dip(analysis: Analysis, verdict: Verdict?) -> (Text, Text) {
+  if verdict is some(:rejected(_, _)) { return ("", "") }
+
+  match analysis.mean_plane {
+    :found(:dipping(strike, dip)) => ("{strike}", "{dip}")
+    :found(:horizontal) => ("", "0.0")
+    :withheld => ("", "")
+  }
+}
+
+fn trend_and_plunge(analysis: Analysis, verdict: Verdict?) -> (Text, Text) {
+  if verdict is some(:rejected(_, _)) { return ("", "") }
+
+  match analysis.fold_axis {
+    :found(:plunging(trend, plunge)) => ("{trend}", "{plunge}")
+    :found(:vertical) => ("", "90.0")
+    :withheld => ("", "")
+  }
+}
+
+// A result that's withheld for its margin still has that margin, as in the report.
+fn margin_field(verdict: Verdict?) -> Text {
+  match verdict {
+    some(:accepted(:found(angle, _, _))) | some(:rejected(_, :found(angle, _, _))) => "{angle}"
+    else => ""
+  }
+}
