@@ -1,12 +1,13 @@
-// bedding [FILE] [--tolerance GAP] [--margins] [--within ANGLE]
+// bedding [FILE] [--tolerance GAP] [--margins] [--within ANGLE] [--row]
 import cli
 import io
 import system
-import ./analysis { Tolerance, analyze, default_tolerance }
+import ./analysis { Analysis, Tolerance, analyze, default_tolerance }
 import ./field_file { BadLine, FieldFile }
 import ./layout
-import ./margins { Separation, judge }
-import ./report { report }
+import ./margins { Separation, Verdict, judge }
+import ./report { report, withheld_entries }
+import ./row { row }
 
 // Finds the mean plane and the fold axis of measured rock layers.
 //
@@ -16,6 +17,11 @@ import ./report { report }
 //
 // A direction's margin of error comes from how far it turns when each measurement is left out.
 // It's roughly a 95% bound for independent readings, and needs at least 4 of them.
+//
+// With --row, the answer is one line that has these fields, and any that has no value is empty:
+// file,count,largest,middle,smallest,strike,dip,trend,plunge,plane_margin,axis_margin
+// The eigenvalues are largest, middle and smallest. A withheld result is explained on standard
+// error.
 data Options {
   file: cli.FileOrDash?,  // the measurements, or else standard input is read
   // withhold a result whose eigenvalue is within GAP of the middle one
@@ -23,6 +29,7 @@ data Options {
   margins: Bool,  // give each direction's margin of error, and the line to recheck
   // give margins, and withhold a result that has none, or one over ANGLE degrees
   margin_limit: Separation?,
+  row: Bool,  // give one spreadsheet row in place of the report
 }
 
 Options is cli.Cli {
@@ -30,6 +37,16 @@ Options is cli.Cli {
 }
 
 fn Options.wants_margins(self) -> Bool { @margins or @margin_limit is not none }
+
+// Returns none for standard input.
+fn Options.file_name(self) -> Text? {
+  operand = try @file
+  named = try operand.file()
+  named.text()
+}
+
+// A row has no room to say why a result is withheld, so its explanations go to standard error.
+data Answer { output: List<u8>, explanations: List<Text> = [] }
 
 fn read_poles(file: cli.FileOrDash?, keeps_measurements: Bool) -> FieldFile {
   // A failure partway through the file is never taken for its end.
@@ -61,29 +78,63 @@ fn read_poles(file: cli.FileOrDash?, keeps_measurements: Bool) -> FieldFile {
   measurements
 }
 
-fn answer_for(file: FieldFile, options: Options) -> Text {
+fn answer_for(file: FieldFile, options: Options) -> Answer {
   require file.poles.count > 0, file.keeps_measurements == options.wants_margins()
 
-  // Neither option changes the analysis, and without them nothing is added to it.
-  claim result
-    == if options.margins or options.margin_limit is not none {
-      report(
-        analyze(file.poles, options.tolerance),
-        judge(:mean_plane, file, options.tolerance, options.margin_limit),
-        judge(:fold_axis, file, options.tolerance, options.margin_limit),
-      )
-    } else {
-      report(analyze(file.poles, options.tolerance))
-    }
+  // No option but the tolerance changes the analysis, and unless margins are asked for, nothing is
+  // added to it. The row is made from the same findings as the report.
+  spec found = analyze(file.poles, options.tolerance)
+  claim if options.margins or options.margin_limit is not none {
+    result == answer_from(
+      found,
+      judge(:mean_plane, file, options.tolerance, options.margin_limit),
+      judge(:fold_axis, file, options.tolerance, options.margin_limit),
+      options,
+    )
+  } else {
+    result == answer_from(found, none, none, options)
+  }
 
   analysis = analyze(file.poles, options.tolerance)
-  if not options.wants_margins() { return report(analysis) }
+  if not options.wants_margins() { return answer_from(analysis, none, none, options) }
 
-  report(
+  answer_from(
     analysis,
     judge(:mean_plane, file, options.tolerance, options.margin_limit),
     judge(:fold_axis, file, options.tolerance, options.margin_limit),
+    options,
   )
+}
+
+fn answer_from(
+  analysis: Analysis,
+  on_plane: Verdict?,
+  on_axis: Verdict?,
+  options: Options,
+) -> Answer {
+  claim if options.row {
+    result.output
+        == row(system.raw_name_bytes(options.file_name() else ""), analysis, on_plane, on_axis)
+      and result.explanations == withheld_entries(analysis, on_plane, on_axis)
+  } else {
+    result.output == report(analysis, on_plane, on_axis).bytes and result.explanations.is_empty()
+  }
+
+  if not options.row {
+    return Answer { output: report(analysis, on_plane, on_axis).into_bytes() }
+  }
+
+  name = system.raw_name_bytes(options.file_name() else "")
+  Answer {
+    output: row(name, analysis, on_plane, on_axis),
+    explanations: withheld_entries(analysis, on_plane, on_axis),
+  }
+}
+
+// The name tells apart the files in a loop.
+fn explain(options: Options, explanations: [Text]) {
+  name = system.unquoted_line(options.file_name() else "standard input")
+  io.print_error("bedding: {name}\n{explanations.join("\n")}")
 }
 
 fn complain(exit_code: u8, message: Str) -> u8 {
@@ -95,11 +146,11 @@ fn main() -> u8 {
   claim before io.write_stdout(_) { read_poles returned _ }
   claim never uses Stdout except [io.write_stdout, cli.read, cli.report]
 
-  // The answer is the report on those poles, with the options that were asked for.
-  claim before io.write_stdout(answer) {
+  // The answer is the one for those poles, with the options that were asked for.
+  claim before io.write_stdout(output) {
     any cli.read<Options> returned options {
       any read_poles(file, _) returned contents {
-        identical(file, options.file) and answer == answer_for(contents, options).bytes
+        identical(file, options.file) and output == answer_for(contents, options).output
       }
     }
   }
@@ -121,9 +172,10 @@ fn main() -> u8 {
 
   if contents.poles.count == 0 { return complain(1, "there are no measurements") }
 
-  io.write_stdout(answer_for(contents, options)) catch e {
-    return complain(3, "the output is incomplete: {e}")
-  }
+  answer = answer_for(contents, options)
+  if not answer.explanations.is_empty() { explain(options, answer.explanations) }
+
+  io.write_stdout(answer.output) catch e { return complain(3, "the output is incomplete: {e}") }
 
   0
 }

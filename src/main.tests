@@ -1,5 +1,6 @@
 // These tests run the real main on a simulated machine.
 import random
+import shlex
 import server/scenarios { CommandResult, main_host, run_command, start_command, write_file }
 import ./layers { Degrees, Layer }
 import ./plain_model
@@ -731,4 +732,101 @@ test "flipping changes no margin, and reordering changes only the line numbers" 
       }
     }
   })
+}
+
+test "--row gives the answer as one line, under the name that was typed" with scenarios {
+  with_tool(() => {
+    write_file("anticline.txt", anticline)
+    for name in ["anticline.txt", "./anticline.txt"] {
+      expect run_command("--row {name}")
+        == CommandResult { stdout: "{name},8,0.6715,0.3283,0.0002,303.3,18.1,41.4,17.9,,\n" }
+    }
+
+    write_file(
+      "north ridge.csv",
+      "strike,dip\r\n152,41\r\n160,38\r\n171,30\r\n# east limb\r\n318,44\r\n325,52\r\n309,35\r\n",
+    )
+    stdout = "north ridge.csv,6,0.6006,0.3969,0.0025,254.0,9.6,327.7,9.3,90.0,9.4\n"
+    expect run_command("'north ridge.csv' --margins --row") == CommandResult { stdout }
+  })
+}
+
+test "a row for standard input has no name, with or without -" with scenarios {
+  with_tool(() => {
+    gentle = "277 19\n342 17\n276 17\n343 19\n273 19\n346 17\n"
+      + "279 18\n341 18\n275 20\n344 19\n278 17\n347 18\n"
+    expect run_command("--row -t 0 --within 10", input: gentle)
+      == CommandResult { stdout: ",12,0.9696,0.0302,0.0002,309.7,15.2,41.0,15.2,7.3,3.7\n" }
+    expect run_command("--margins --row -", input: "000 25\n180 25\n".repeat(4))
+      == CommandResult { stdout: ",8,0.8214,0.1786,0.0000,,0.0,0.0,0.0,32.3,0.0\n" }
+  })
+}
+
+test "a row quotes a name that has a comma or a double quote" with scenarios {
+  with_tool(() => {
+    pit = `pit 2, "upper".txt`
+    write_file(pit, "005 90\n215 90\n155 90\n")
+    stdout = `"pit 2, ""upper"".txt",3,0.8333,0.1667,0.0000,5.0,90.0,,90.0,,` + "\n"
+    expect run_command(shlex.join(["--row", "--margins", pit])) == CommandResult { stdout }
+
+    write_file("bench,3.txt", "350 70\n020 8\n010 45\n")
+    expect run_command("--row bench,3.txt")
+      == CommandResult { stdout: "\"bench,3.txt\",3,0.8081,0.1834,0.0085,0.7,41.3,172.2,7.4,,\n" }
+  })
+}
+
+test "input that's bad, empty or missing gives no row" with scenarios {
+  with_tool(() => {
+    write_file("creek.csv", "strike,dip\n232,58\n021,42\n288,91\n029,55\n")
+    expect run_command("--row creek.csv")
+      == refusal(1, "line 4: the dip has to be a number from 0 to 90")
+    expect run_command("--row", input: "strike dip\n# no outcrop\n")
+      == refusal(1, "there are no measurements")
+    expect run_command("--row x") == refusal(2, "\"x\": no such file or folder")
+  })
+}
+
+test "a row that's lost is reported" with scenarios {
+  with_tool(() => {
+    process = start_command("--row fold")
+    process.close_output()
+    expect process.wait_for_exit(1m) == 3
+  })
+}
+
+test "with --row, what the tolerance withholds is explained on standard error" with scenarios {
+  stderr = """
+    bedding: standard input
+    Fold axis:    withheld
+                  The smallest eigenvalue is within 0.05 (the tolerance) of the middle one.
+                  The layers don't clearly bend around one line, so this would be mostly noise.
+
+    """
+
+  with_tool(() => {
+    expect run_command("--row", input: "40 88\n220 88\n")
+      == CommandResult { stdout: ",2,0.9988,0.0012,0.0000,40.0,90.0,,,,\n", stderr }
+  })
+}
+
+test "with --row, what --within withholds is explained under the file's name" with scenarios {
+  stdout = "anticline.txt,8,0.6715,0.3283,0.0002,,,41.4,17.9,57.3,1.7\n"
+  stderr = """
+    bedding: anticline.txt
+    Mean plane:   withheld
+                  The layers don't pin it down to within 10.0°.
+                  Margin: 57.3°
+                  It turns most, by 10.4°, without line 15.
+
+    """
+
+  with_tool(() => {
+    write_file("anticline.txt", anticline)
+    expect run_command("--row --within 10 anticline.txt") == CommandResult { stdout, stderr }
+  })
+}
+
+test "--help names a row's fields" with scenarios {
+  heading = "file,count,largest,middle,smallest,strike,dip,trend,plunge,plane_margin,axis_margin"
+  with_tool(() => { expect run_command("--help").stdout.lines().has(heading) })
 }

@@ -13,10 +13,32 @@ pub fn report(analysis: Analysis, on_plane: Verdict? = none, on_axis: Verdict? =
   """
     Measurements: {analysis.count}
     Eigenvalues:  {values.join("  ")}
-    Mean plane:   {with_verdict(mean_plane(analysis), on_plane)}
-    Fold axis:    {with_verdict(fold_axis(analysis), on_axis)}
+    {plane_entry(analysis, on_plane)}
+    {axis_entry(analysis, on_axis)}
 
     """
+}
+
+// The report's entry for each result that's withheld, which says why.
+pub fn withheld_entries(analysis: Analysis, on_plane: Verdict?, on_axis: Verdict?) -> List<Text> {
+  var entries = List<Text>()
+  if analysis.mean_plane is :withheld or on_plane is some(:rejected(_, _)) {
+    entries.push(plane_entry(analysis, on_plane))
+  }
+
+  if analysis.fold_axis is :withheld or on_axis is some(:rejected(_, _)) {
+    entries.push(axis_entry(analysis, on_axis))
+  }
+
+  entries
+}
+
+fn plane_entry(analysis: Analysis, verdict: Verdict?) -> Text {
+  "Mean plane:   {with_verdict(mean_plane(analysis), verdict)}"
+}
+
+fn axis_entry(analysis: Analysis, verdict: Verdict?) -> Text {
+  "Fold axis:    {with_verdict(fold_axis(analysis), verdict)}"
 }
 
 fn mean_plane(analysis: Analysis) -> Text {
