@@ -830,3 +830,67 @@ test "--help names a row's fields" with scenarios {
   heading = "file,count,largest,middle,smallest,strike,dip,trend,plunge,plane_margin,axis_margin"
   with_tool(() => { expect run_command("--help").stdout.lines().has(heading) })
 }
+
+// Reads a direction's two fields off the report. `at_limit` is those of one with no bearing.
+fn direction_fields(printed: Str, at_limit: Str) -> Text {
+  if printed.starts_with("withheld") { return "," }
+  if printed.starts_with("horizontal") or printed.starts_with("vertical") { return at_limit }
+  numbers_after(" ", printed).map(angle => angle.to_fixed(1)).join(",")
+}
+
+fn margin_field(printed: Str) -> Text {
+  if printed.contains("Margin:") { numbers_after("Margin:", printed)[0].to_fixed(1) } else { "" }
+}
+
+// Retypes the report as a row, and expects --row to give that, and the same explanations.
+fn expect_row_as_in_report(options: Str, lines: [Text]) {
+  input = lines.join("\n")
+  values = numbers_after("Eigenvalues:", run_command(options, input: input).stdout)
+  [plane, axis] = results_of(options, lines) else panic("there are two results")
+  fields = [
+    "",
+    "{lines.size}",
+    values.map(value => value.to_fixed(4)).join(","),
+    direction_fields(plane, ",0.0"),
+    direction_fields(axis, ",90.0"),
+    margin_field(plane),
+    margin_field(axis),
+  ]
+
+  var reasons = ""
+  if plane.starts_with("withheld") { reasons.add("Mean plane:   {plane}") }
+  if axis.starts_with("withheld") { reasons.add("Fold axis:    {axis}") }
+
+  outcome = run_command("--row {options}", input: input)
+  expect outcome.stdout.count(",") == 10
+  expect outcome == CommandResult {
+    stdout: "{fields.join(",")}\n",
+    stderr: if reasons.is_empty() { "" } else { "bedding: standard input\n{reasons}" },
+  }
+}
+
+test "a row has the report's numbers, for any layers and options" (
+  first: Layer,
+  others: List<Layer>,
+  tolerance: Tolerance,
+  limit: Separation,
+) with scenarios {
+  with_tool(() => {
+    for options in ["", "-t {tolerance}", "-t {tolerance} --margins", "-t 0 --within {limit}"] {
+      expect_row_as_in_report(options, written_out([first] + others))
+    }
+  })
+}
+
+test "a row has the report's numbers, for clustered and for scattered layers" with scenarios {
+  var rng = random.new(1)
+  with_tool(() => {
+    for _ in 0..100 {
+      lines = written_out(random_survey(edit rng, 1 + rng.below(20)))
+      tolerance = [Tolerance(0), 0.01, 0.05, 0.3, 1][rng.below(5)]
+      for option in ["", "--margins", "--within {rng.below(91)}"] {
+        expect_row_as_in_report("-t {tolerance} {option}", lines)
+      }
+    }
+  })
+}
