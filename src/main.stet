@@ -155,6 +155,14 @@ fn main() -> u8 {
     }
   }
 
+  // No row is written until what it withholds has been explained.
+  claim before io.write_stdout(_) {
+    any answer_for returned answer {
+      answer.explanations.is_empty()
+        or any explain(_, told) returned _ { told == answer.explanations }
+    }
+  }
+
   // A file with a measurement and no bad line gets one answer, and a bad line's number is told.
   claim io.write_stdout.calls.size <= 1
   claim after read_poles returned contents { contents.poles.count == 0 or io.write_stdout called }

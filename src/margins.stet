@@ -1,6 +1,6 @@
 // Finds how far a direction can be trusted, by leaving out each measurement in turn.
 import vectors { Vec3 }
-import ./analysis { Direction, Tolerance, analyze }
+import ./analysis { Analysis, Direction, Tolerance, analyze }
 import ./attitude { Angle }
 import ./field_file { FieldFile }
 import ./layout
@@ -27,6 +27,11 @@ spec fn Margin.needs_line(self, number: Int) -> Bool {
 
 // What becomes of a result that passed the tolerance.
 pub type Verdict = accepted(Margin) | rejected(limit: Separation, margin: Margin)
+
+// Whether a result is withheld, by either the tolerance or a limit on its margin.
+pub spec fn is_withheld(direction: Direction, analysis: Analysis, verdict: Verdict?) -> Bool {
+  analysis.withholds(direction) or verdict is some(:rejected(_, _))
+}
 
 // What leaving out one line does to a result. There's no turn if the result is then withheld.
 data Omission { line_number: Int, turn: Turn? }

@@ -1,7 +1,7 @@
 // Words an analysis for the person who ran the command.
 import ./analysis { Analysis, Eigenvalue }
 import ./attitude { Bearing }
-import ./margins { Margin, Verdict, min_measurements }
+import ./margins { Margin, Verdict, is_withheld, min_measurements }
 
 // The lines of an explanation start under the values.
 const indent = "              "
@@ -21,6 +21,9 @@ pub fn report(analysis: Analysis, on_plane: Verdict? = none, on_axis: Verdict? =
 
 // The report's entry for each result that's withheld, which says why.
 pub fn withheld_entries(analysis: Analysis, on_plane: Verdict?, on_axis: Verdict?) -> List<Text> {
+  claim result.has(plane_entry(analysis, on_plane)) == is_withheld(:mean_plane, analysis, on_plane)
+  claim result.has(axis_entry(analysis, on_axis)) == is_withheld(:fold_axis, analysis, on_axis)
+
   var entries = List<Text>()
   if analysis.mean_plane is :withheld or on_plane is some(:rejected(_, _)) {
     entries.push(plane_entry(analysis, on_plane))

@@ -1,10 +1,16 @@
 // Writes an analysis as one row of a spreadsheet, with commas between the fields.
 import ./analysis { Analysis }
-import ./margins { Verdict }
+import ./margins { Verdict, is_withheld }
 import ./report { four_places }
 
 // The name is bytes, since a file's name needn't be UTF-8.
 pub fn row(name: [u8], analysis: Analysis, on_plane: Verdict?, on_axis: Verdict?) -> List<u8> {
+  claim result
+    == name_field(name)
+      + ",".bytes
+      + number_fields(analysis, on_plane, on_axis).join(",").bytes
+      + "\n".bytes
+
   concat([name_field(name), ",{number_fields(analysis, on_plane, on_axis).join(",")}\n"])
 }
 
@@ -15,6 +21,28 @@ fn name_field(name: [u8]) -> List<u8> {
 }
 
 fn number_fields(analysis: Analysis, on_plane: Verdict?, on_axis: Verdict?) -> [Text; 10] {
+  claim result[0] == "{analysis.count}"
+  claim result[1] == four_places(analysis.largest)
+  claim result[2] == four_places(analysis.middle)
+  claim result[3] == four_places(analysis.smallest)
+
+  // A direction that the report gives is in the row, with the same angles.
+  claim if on_plane is not some(:rejected(_, _)) and analysis.mean_plane is :found(plane) {
+    (result[4], result[5])
+      == if plane is :dipping(strike, dip) { ("{strike}", "{dip}") } else { ("", "0.0") }
+  }
+
+  claim if on_axis is not some(:rejected(_, _)) and analysis.fold_axis is :found(line) {
+    (result[6], result[7])
+      == if line is :plunging(trend, plunge) { ("{trend}", "{plunge}") } else { ("", "90.0") }
+  }
+
+  // No part of a withheld direction reaches the spreadsheet.
+  claim if is_withheld(:mean_plane, analysis, on_plane) { result[4] == "" and result[5] == "" }
+  claim if is_withheld(:fold_axis, analysis, on_axis) { result[6] == "" and result[7] == "" }
+
+  claim is_margin_in(result[8], on_plane), is_margin_in(result[9], on_axis)
+
   (strike, dip) = strike_and_dip(analysis, on_plane)
   (trend, plunge) = trend_and_plunge(analysis, on_axis)
   [
@@ -29,6 +57,17 @@ fn number_fields(analysis: Analysis, on_plane: Verdict?, on_axis: Verdict?) -> [
     margin_field(on_plane),
     margin_field(on_axis),
   ]
+}
+
+spec fn is_margin_in(field: Str, verdict: Verdict?) -> Bool {
+  match verdict {
+    none => field == ""
+    some(:accepted(margin)) | some(:rejected(_, margin)) => if margin is :found(angle, _, _) {
+      field == "{angle}"
+    } else {
+      field == ""
+    }
+  }
 }
 
 fn strike_and_dip(analysis: Analysis, verdict: Verdict?) -> (Text, Text) {
