@@ -894,3 +894,20 @@ test "a row has the report's numbers, for clustered and for scattered layers" wi
     }
   })
 }
+
+const readme: [u8] = embed "../README.md"
+
+// The options that README.md suggests for a gentle fold, which are the first that start with -t.
+fn advice_for_gentle_folds() -> Text {
+  (_, some(rest)) = readme.utf8_lossy().cut_text("`-t ") else panic("it suggests some options")
+  "-t {rest.cut('`').0}"
+}
+
+// One unfolded layer, with every strike from 128 to 132 and every dip from 13 to 17.
+fn unfolded_grid() -> List<Text> { List.filled_by(25, at => "{128 + at / 5} {13 + at % 5}") }
+
+test "the README's advice gives no axis for 25 readings of one unfolded layer" with scenarios {
+  with_tool(() => {
+    expect results_of(advice_for_gentle_folds(), unfolded_grid())[1].starts_with("withheld")
+  })
+}
