@@ -911,3 +911,40 @@ test "the README's advice gives no axis for 25 readings of one unfolded layer" w
     expect results_of(advice_for_gentle_folds(), unfolded_grid())[1].starts_with("withheld")
   })
 }
+
+// A reading with normal errors, of a layer that may tilt to either side of this strike.
+fn noisy_reading(edit rng: random.Rng, strike: F64, tilt: F64, error: F64) -> Text {
+  measured = tilt + error * rng.normal()
+  dip = if measured.abs() > 90.0 { 180.0 - measured.abs() } else { measured.abs() }
+  is_reversed = (measured < 0.0) != (measured.abs() > 90.0)
+  bearing = strike + error * rng.normal() + (if is_reversed { 180.0 } else { 0.0 })
+  "{bearing.floor_mod(360.0).to_fixed(2)} {dip.to_fixed(2)}"
+}
+
+// How many of 50 surveys get an axis by the README's advice. Each reads these dips in turn.
+fn surveys_with_axis(dips: [F64], error: F64, size: Int) -> Int {
+  var rng = random.new(1), found = 0
+  options = advice_for_gentle_folds()
+  for _ in 0..50 {
+    lines = List.filled_by(size, at => noisy_reading(edit rng, 130.0, dips[at % dips.size], error))
+    if not results_of(options, lines)[1].starts_with("withheld") { found += 1 }
+  }
+
+  found
+}
+
+test "the README's advice almost never makes a fold from errors of 2° or 5°" with scenarios {
+  with_tool(() => {
+    for size in [10, 30, 100] {
+      expect surveys_with_axis([20.0], 2.0, size) == 0
+      expect surveys_with_axis([20.0], 5.0, size) <= 2
+    }
+  })
+}
+
+test "the README's advice finds limbs 15° apart, and is misled by errors of 8°" with scenarios {
+  with_tool(() => {
+    for size in [12, 100] { expect surveys_with_axis([12.5, 27.5], 2.0, size) == 50 }
+    expect surveys_with_axis([20.0], 8.0, 100) >= 45
+  })
+}
