@@ -948,3 +948,52 @@ test "the README's advice finds limbs 15° apart, and is misled by errors of 8°
     expect surveys_with_axis([20.0], 8.0, 100) >= 45
   })
 }
+
+test "only the tolerance keeps uneven scatter from getting an axis" with scenarios {
+  start = """
+    Measurements: 25
+    Eigenvalues:  0.9994  0.0006  0.0000
+    Mean plane:   strike 130.0°, dip 15.0°
+                  Margin: 0.6°
+                  It turns most, by 0.1°, without any one of lines 1, 5, 6, 10, 11 and 5 more.
+
+    """
+  given = """
+    Fold axis:    trend 130.0°, plunge 0.0°
+                  Margin: 7.5°
+                  It turns most, by 1.6°, without any one of lines 5, 25.
+
+    """
+  withheld = """
+    Fold axis:    withheld
+                  The smallest eigenvalue is within 0.01 (the tolerance) of the middle one.
+                  The layers don't clearly bend around one line, so this would be mostly noise.
+
+    """
+
+  with_tool(() => {
+    input = unfolded_grid().join("\n")
+    expect run_command("-t 0 --within 10", input: input) == CommandResult { stdout: start + given }
+    expect run_command("-t 0.01 --within 10", input: input)
+      == CommandResult { stdout: start + withheld }
+  })
+}
+
+test "a tolerance of 0.01 keeps the axis of a gentle, well-measured fold" with scenarios {
+  stdout = """
+    Measurements: 8
+    Eigenvalues:  0.9708  0.0290  0.0002
+    Mean plane:   strike 309.1°, dip 15.2°
+                  Margin: 9.8°
+                  It turns most, by 1.6°, without any one of lines 4, 5.
+    Fold axis:    trend 040.9°, plunge 15.2°
+                  Margin: 5.2°
+                  It turns most, by 1.2°, without any one of lines 4, 6.
+
+    """
+
+  with_tool(() => {
+    input = "277 19\n342 17\n276 17\n343 19\n273 19\n346 17\n279 18\n341 18\n"
+    expect run_command("-t 0.01 --within 10", input: input) == CommandResult { stdout }
+  })
+}
