@@ -997,3 +997,9 @@ test "a tolerance of 0.01 keeps the axis of a gentle, well-measured fold" with s
     expect run_command("-t 0.01 --within 10", input: input) == CommandResult { stdout }
   })
 }
+
+test "--help warns that a margin can be too small" with scenarios {
+  with_tool(() => {
+    expect run_command("--help").stdout.contains("can be too small")
+  })
+}
