@@ -1003,3 +1003,47 @@ test "--help warns that a margin can be too small" with scenarios {
     expect run_command("--help").stdout.contains("can be too small")
   })
 }
+
+// Of 400 surveys, the percentage of the margins that hold the true mean plane (0) or fold axis (1).
+// Each has these tilts, read with 2° errors, of an upright fold whose axis is level and runs north.
+fn percent_held(which: Int, tilts: fn(edit random.Rng) -> List<F64>) -> Int {
+  var rng = random.new(1), given = 0, held = 0
+  for _ in 0..400 {
+    lines = tilts(edit rng).map(tilt => noisy_reading(edit rng, 0.0, tilt, 2.0))
+    printed = results_of("-t 0.01 --margins", lines)[which]
+    if not printed.contains("Margin:") { continue }
+
+    miss = match numbers_after(" ", printed) {
+      [_, dip] if which == 0 => dip
+      [trend, plunge] =>
+        plain_model.degrees_between(plain_model.line(trend, plunge), plain_model.line(0.0, 0.0))
+      else => 0.0  // The plane is horizontal, as the true one is.
+    }
+
+    given += 1
+    if miss <= numbers_after("Margin:", printed)[0] { held += 1 }
+  }
+
+  expect given >= 300
+  100 * held / given
+}
+
+fn tilts_around(edit rng: random.Rng, arc: F64) -> List<F64> {
+  List.filled_by(30, _ => (rng.float() - 0.5) * arc)
+}
+
+fn limbs(east: Size, west: Size) -> List<F64> { List.filled(east, 30.0) + List.filled(west, -30.0) }
+
+test "a mean plane's margin holds about 95% of the time, but not around 170°" with scenarios {
+  with_tool(() => {
+    expect percent_held(0, (edit rng) => tilts_around(edit rng, 60.0)) >= 92
+    expect 60 <= percent_held(0, (edit rng) => tilts_around(edit rng, 170.0)) <= 73
+  })
+}
+
+test "an axis's margin holds about 95% of the time, but not with 2 on one limb" with scenarios {
+  with_tool(() => {
+    expect percent_held(1, (edit _) => limbs(21, 21)) >= 92
+    expect 83 <= percent_held(1, (edit _) => limbs(40, 2)) <= 91
+  })
+}
