@@ -16,7 +16,8 @@ import ./row { row }
 // spreadsheet's error value, such as #N/A, is refused.
 //
 // A direction's margin of error comes from how far it turns when each measurement is left out.
-// It's roughly a 95% bound for independent readings, and needs at least 4 of them.
+// It needs at least 4 of them. It can be too small, as for the mean plane of a nearly semicircular
+// fold, or for the axis when one limb has few readings.
 //
 // With --row, the answer is one line that has these fields, and any that has no value is empty:
 // file,count,largest,middle,smallest,strike,dip,trend,plunge,plane_margin,axis_margin
