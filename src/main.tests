@@ -1,6 +1,7 @@
 // These tests run the real main on a simulated machine.
 import random
 import shlex
+import sim
 import server/scenarios { CommandResult, main_host, run_command, start_command, write_file }
 import ./layers { Degrees, Layer }
 import ./plain_model
@@ -1045,5 +1046,19 @@ test "an axis's margin holds about 95% of the time, but not with 2 on one limb" 
   with_tool(() => {
     expect percent_held(1, (edit _) => limbs(21, 21)) >= 92
     expect 83 <= percent_held(1, (edit _) => limbs(40, 2)) <= 91
+  })
+}
+
+test "a file that's overwritten partway through gets no answer" with scenarios {
+  with_tool(() => {
+    write_file("long", "120 35\n".repeat(30_000))
+    (outcome, _) = sim.pause_at_file_operation(
+      6,
+      1m,
+      () => run_command("long"),
+      _ => main_host().edit_disk(disk => disk.write_file("long", "300 40\n".repeat(30_000))),
+    )
+
+    expect outcome == refusal(2, "\"long\": it has changed since it was read")
   })
 }
