@@ -24,6 +24,8 @@
     `--row`, standard output holds that row and nothing else.
 11. A number that's in both the row and the report, for the same file and options, has the same
     value in each.
+12. I get no answer from a regular file that I named, if its size or modification time changed while
+    it was read.
 
 ## Other rules that a user would notice
 - Results are rounded to 0.1°, and the next two rules go by the rounded angle. One that's exactly
@@ -36,7 +38,9 @@
 - Eigenvalues are compared at ten decimal places, and printed at four. A gap that equals the
   tolerance is withheld, and so is one that's 0.0000000001 over it, which may be rounding error.
 - A tolerance below 0.00000001 acts as that, so that rounding error never yields a direction.
-- Only the first bad line is reported.
+- Only the first bad line is reported. If the file changed before that line was reached, the change
+  is reported in its place, since it may have caused it.
+- A regular file that's named through a link, or as `/dev/stdin`, is checked for changes too.
 - Lines may end with LF, CR LF or CR. The heading may be in any case, and may be repeated.
 - A file whose lines all end in a lone CR may be held in memory whole.
 - A UTF-8 byte-order mark at the start of any line is ignored, so that exported files can be joined.

@@ -49,7 +49,43 @@ fn Options.file_name(self) -> Text? {
 // A row has no room to say why a result is withheld, so its explanations go to standard error.
 data Answer { output: List<u8>, explanations: List<Text> = [] }
 
-fn read_poles(file: cli.FileOrDash?, keeps_measurements: Bool) -> FieldFile {
+fn read_poles(operand: cli.FileOrDash?, keeps_measurements: Bool) -> FieldFile {
+  // What's returned is one whole reading, and a bad line is the one that the reading met.
+  claim read_lines.calls.size <= 1
+  claim if succeeds {
+    any read_lines returned contents { identical(contents, result) }
+  }
+
+  claim if succeeds { result.keeps_measurements == keeps_measurements }
+  claim if fails BadLine(told) {
+    any read_lines failed BadLine(found) { found == told }
+  }
+
+  path = operand?.path() else return read_lines(io.stdin(), keeps_measurements)
+
+  // It's the open file that's compared, so its name may be removed or given to another.
+  file = io.open(path)
+  at_start = file.stat()
+  contents = read_lines(file.reader(), keeps_measurements) catch e {
+    // A change can cause a bad line or an early end, which `File.fail_if_changed` would report
+    // in its place.
+    refuse_if_changed(file, at_start)
+    fail e
+  }
+
+  refuse_if_changed(file, at_start)
+  contents
+}
+
+// Only a regular file is checked, since writing to a pipe changes its time too.
+fn refuse_if_changed(file: io.File, at_start: io.Stat) {
+  if at_start.kind is not :file { return }
+
+  now = file.stat()
+  if now.size != at_start.size or now.modified != at_start.modified { fail file.error(:changed) }
+}
+
+fn read_lines(take input: io.Reader, keeps_measurements: Bool) -> FieldFile {
   // A failure partway through the file is never taken for its end.
   claim if succeeds {
     io.Reader.each_line returned _ and FieldFile.add_line never failed
@@ -62,7 +98,7 @@ fn read_poles(file: cli.FileOrDash?, keeps_measurements: Bool) -> FieldFile {
 
   var measurements = FieldFile.new(keeps_measurements)
   spec var lines = List<List<u8>>()
-  io.reader_or_stdin(file?.path()).each_line(line => {
+  input.each_line(line => {
     // Every line so far has been added.
     invariant measurements.lines == lines
 

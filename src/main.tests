@@ -3,6 +3,7 @@ import file_details
 import random
 import shlex
 import sim
+import tasks
 import server/scenarios { CommandResult, main_host, run_command, start_command, write_file }
 import ./layers { Degrees, Layer }
 import ./plain_model
@@ -1050,9 +1051,15 @@ test "an axis's margin holds about 95% of the time, but not with 2 on one limb" 
   })
 }
 
+// Two writes within one tick of the disk's clock get the same time, so this lets a tick pass.
+fn write_old_file(name: Str, contents: Str) {
+  write_file(name, contents)
+  expect tasks.sleep(1s) is :woke
+}
+
 test "a file that's overwritten partway through gets no answer" with scenarios {
   with_tool(() => {
-    write_file("long", "120 35\n".repeat(30_000))
+    write_old_file("long", "120 35\n".repeat(30_000))
     (outcome, _) = sim.pause_at_file_operation(
       6,
       1m,
@@ -1106,7 +1113,7 @@ test "a file that changes at any point in its reading is refused, unless it only
     // Each run is paused one file operation later than the last, until there are none left.
     var outcomes = List<CommandResult>()
     loop {
-      write_file("long", contents)
+      write_old_file("long", contents)
       (outcome, some(_)) = sim.pause_at_file_operation(
         outcomes.size + 1,
         1m,
@@ -1121,14 +1128,13 @@ test "a file that changes at any point in its reading is refused, unless it only
     main_host().run_function(() => interference.apply("long"))
     afterward = run_command(command)
 
-    // The first operation opens the file, the second looks at it, and the last closes it.
+    // The first operation opens the file, and the second looks at it.
     expect outcomes.size >= 6
     for at, outcome in outcomes {
       expect outcome == match interference {
         _ if at == 0 => afterward
         :remove | :rename_over => undisturbed
         _ if at == 1 => afterward
-        _ if at == outcomes.size - 1 => undisturbed
         else => refusal(2, "\"long\": it has changed since it was read")
       }
     }
