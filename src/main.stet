@@ -61,6 +61,17 @@ fn read_poles(operand: cli.FileOrDash?, keeps_measurements: Bool) -> FieldFile {
     any read_lines failed BadLine(found) { found == told }
   }
 
+  // A named file is looked at before it's read, and compared with that look afterward.
+  spec is_named = operand?.path() is not none
+  claim before read_lines { not is_named or io.File.stat returned _ }
+  claim if succeeds and is_named {
+    after read_lines returned _ { refuse_if_changed returned _ }
+  }
+
+  claim before refuse_if_changed(file, at_start) {
+    every io.File.stat(seen) returned look { identical(seen, file) and look == at_start }
+  }
+
   path = operand?.path() else return read_lines(io.stdin(), keeps_measurements)
 
   // It's the open file that's compared, so its name may be removed or given to another.
@@ -79,6 +90,12 @@ fn read_poles(operand: cli.FileOrDash?, keeps_measurements: Bool) -> FieldFile {
 
 // Only a regular file is checked, since writing to a pipe changes its time too.
 fn refuse_if_changed(file: io.File, at_start: io.Stat) {
+  claim if succeeds and at_start.kind is :file {
+    any io.File.stat returned now {
+      now.size == at_start.size and now.modified == at_start.modified
+    }
+  }
+
   if at_start.kind is not :file { return }
 
   now = file.stat()
