@@ -1140,3 +1140,32 @@ test "a file that changes at any point in its reading is refused, unless it only
     }
   })
 }
+
+test "a name that starts like a formula gets ./ in its row" with scenarios {
+  with_tool(() => {
+    write_file("+200m.txt", "232 58\n288 21\n029 55\n")
+    expect run_command("--row +200m.txt")
+      == CommandResult { stdout: "./+200m.txt,3,0.5627,0.4370,0.0003,262.2,26.9,41.3,18.3,,\n" }
+
+    write_file("-200m.txt", "152,41\n160,38\n171,30\n318,44\n325,52\n309,35\n")
+    stdout = "./-200m.txt,6,0.6006,0.3969,0.0025,254.0,9.6,327.7,9.3,90.0,9.4\n"
+    expect run_command("--row --margins -- -200m.txt") == CommandResult { stdout }
+
+    write_file("=SUM(1,2)", "350 70\n020 8\n010 45\n")
+    expect run_command("--row '=SUM(1,2)'")
+      == CommandResult { stdout: "\"./=SUM(1,2)\",3,0.8081,0.1834,0.0085,0.7,41.3,172.2,7.4,,\n" }
+  })
+}
+
+test "any other name, and a name on standard error, is as it was typed" with scenarios {
+  with_tool(() => {
+    write_file("=a+b-c@d.txt", "232 58\n029 55\n")
+    expect run_command("--row ./=a+b-c@d.txt")
+      == CommandResult { stdout: "./=a+b-c@d.txt,2,0.6678,0.3322,0.0000,40.7,88.5,41.2,16.7,,\n" }
+
+    write_file("@pit/east.txt", "120 35\n")
+    outcome = run_command("--row @pit/east.txt")
+    expect outcome.exit_code == 0 and outcome.stderr.starts_with("bedding: @pit/east.txt\n")
+    expect outcome.stdout == "./@pit/east.txt,1,1.0000,0.0000,0.0000,120.0,35.0,,,,\n"
+  })
+}
