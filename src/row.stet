@@ -11,6 +11,9 @@ pub fn row(name: [u8], analysis: Analysis, on_plane: Verdict?, on_axis: Verdict?
       + number_fields(analysis, on_plane, on_axis).join(",").bytes
       + "\n".bytes
 
+  // A spreadsheet never finds a formula in the first cell, whether or not that's quoted.
+  claim result[if result[0] == '"' { 1 } else { 0 }] is not '=' | '+' | '-' | '@'
+
   concat([name_field(name), ",{number_fields(analysis, on_plane, on_axis).join(",")}\n"])
 }
 
