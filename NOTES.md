@@ -26,6 +26,7 @@
     value in each.
 12. I get no answer from a regular file that I named, if its size or modification time changed while
     it was read.
+13. A row's name never starts with `=`, `+`, `-` or `@`, quoted or not, and still names my file.
 
 ## Other rules that a user would notice
 - Results are rounded to 0.1°, and the next two rules go by the rounded angle. One that's exactly
@@ -48,5 +49,5 @@
 - `--within` counts the decimal places of its angle's value, as `--tolerance` does. So `10.50` is
   taken as 10.5, and `10.55` is a bad option.
 - A result that `--within` withholds keeps its margin in the row, as it does in the report.
-- A row ends with LF. Its name has the very bytes that were typed, even if they aren't UTF-8, or
-  start with `=`, which a spreadsheet may take for a formula.
+- A row ends with LF. After any added `./`, its name has the very bytes that were typed, even if
+  they aren't UTF-8. Only the first byte decides about `./`, so ` =1` with its space gets none.

@@ -17,8 +17,15 @@ pub fn row(name: [u8], analysis: Analysis, on_plane: Verdict?, on_axis: Verdict?
   concat([name_field(name), ",{number_fields(analysis, on_plane, on_axis).join(",")}\n"])
 }
 
+fn name_field(name: [u8]) -> List<u8> { quoted_if_needed(unlike_a_formula(name)) }
+
+// Such a name is always a relative path, so with ./ before it, it names the same file.
+fn unlike_a_formula(name: [u8]) -> List<u8> {
+  if name.first() is some('=' | '+' | '-' | '@') { concat(["./", name]) } else { name }
+}
+
 // The csv library would need UTF-8, and would also quote a name that starts with a byte-order mark.
-fn name_field(name: [u8]) -> List<u8> {
+fn quoted_if_needed(name: [u8]) -> List<u8> {
   if not name.any(byte => byte is ',' | '"' | '\r' | '\n') { return name }
   concat(["\"", name.replace("\"", "\"\""), "\""])
 }

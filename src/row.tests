@@ -52,20 +52,22 @@ test "a name is quoted only for a comma, a double quote, a CR or an LF" {
   expect name_field("a\rb") == "\"a\rb\"".bytes
   expect name_field("a\n") == "\"a\n\"".bytes
 
-  for name in [" north ridge ", "it's;\ta\\b", "=1+1", "\u{feff}a", "Rhône"] {
+  for name in [" north ridge ", "it's;\ta\\b", "1+1=2", "\u{feff}a", "Rhône"] {
     expect name_field(name) == name.bytes
   }
 }
 
-test "a CSV reader finds one row of eleven fields, and the name, whatever that is" (
+test "a CSV reader finds one row of eleven fields, and a name for the file, whatever that is" (
   parts: List<Text>,
   on_plane: Verdict?,
   on_axis: Verdict?,
 ) {
-  name = parts.join(each("", ",", "\"", "\r", "\n", "\",\r\n"))
+  start = each("", "=", "+", "-", "@", "/", " =", "\"=")
+  name = start + parts.join(each("", ",", "\"", "\r", "\n", "\",\r\n"))
+  is_like_formula = ["=", "+", "-", "@"].any(sign => name.starts_with(sign))
 
   // A reader drops a byte-order mark from the start of a table, so the row goes under a heading.
   [_, cells] = csv.rows("heading\n{row_text(name, fold, on_plane, on_axis)}", ',')
     else panic("there's one row under the heading")
-  expect cells.size == 11 and cells[0] == name
+  expect cells.size == 11 and cells[0] == if is_like_formula { "./{name}" } else { name }
 }

@@ -45,3 +45,4 @@ expect_field 'back\\slash' 'back\\slash'
 # These are in Latin-1, and aren't valid UTF-8.
 expect_field 'Rh\364ne' 'Rh\364ne'
 expect_field 'Rh\364ne, "2"' '"Rh\364ne, ""2"""'
+expect_field '=Rh\364ne, "2"' '"./=Rh\364ne, ""2"""'
