@@ -4,6 +4,7 @@ import random
 import shlex
 import sim
 import tasks
+import unix { Stderr }
 import server/scenarios { CommandResult, main_host, run_command, start_command, write_file }
 import ./layers { Degrees, Layer }
 import ./plain_model
@@ -1167,5 +1168,13 @@ test "any other name, and a name on standard error, is as it was typed" with sce
     outcome = run_command("--row @pit/east.txt")
     expect outcome.exit_code == 0 and outcome.stderr.starts_with("bedding: @pit/east.txt\n")
     expect outcome.stdout == "./@pit/east.txt,1,1.0000,0.0000,0.0000,120.0,35.0,,,,\n"
+  })
+}
+
+test "a row whose explanation is lost isn't written" with scenarios {
+  with_tool(() => {
+    Stderr.write.answer_next(:failed(each(system.FsError.full, :closed, :other)))
+    outcome = run_command("--row", input: "120 35\n")
+    expect outcome.exit_code == 3 and outcome.stdout == ""
   })
 }

@@ -46,3 +46,15 @@ expect_field 'back\\slash' 'back\\slash'
 expect_field 'Rh\364ne' 'Rh\364ne'
 expect_field 'Rh\364ne, "2"' '"Rh\364ne, ""2"""'
 expect_field '=Rh\364ne, "2"' '"./=Rh\364ne, ""2"""'
+
+# A row isn't written if its explanation can't be. One with nothing to explain is.
+code=0
+echo '120 35' | "$PROGRAM" --row > out 2> /dev/full || code=$?
+[ "$code" = 3 ]
+[ ! -s out ]
+
+"$PROGRAM" --row domains/small > out 2> /dev/full
+echo 'domains/small,2,0.7500,0.2500,0.0000,,0.0,0.0,0.0,,' | diff - out
+
+echo '120 35' | "$PROGRAM" --row > out 2> /dev/null
+echo ',1,1.0000,0.0000,0.0000,120.0,35.0,,,,' | diff - out
