@@ -2,6 +2,7 @@
 import cli
 import io
 import system
+import unix { Stderr }
 import ./analysis { Analysis, Tolerance, analyze, default_tolerance }
 import ./field_file { BadLine, FieldFile }
 import ./layout
@@ -214,6 +215,16 @@ fn main() -> u8 {
     any answer_for returned answer {
       answer.explanations.is_empty()
         or any explain(_, told) returned _ { told == answer.explanations }
+    }
+  }
+
+  // That means that standard error has accepted those very explanations.
+  claim before io.write_stdout(_) {
+    any answer_for returned answer {
+      answer.explanations.is_empty()
+        or any Stderr.write(written) returned :done {
+          written.ends_with("{answer.explanations.join("\n")}\n")
+        }
     }
   }
 
