@@ -1,10 +1,5 @@
 # Notes
 
-## Open questions about the spec
-- The ticket for `--row` doesn't mention a withheld result. Rules 3 and 7 still hold, so its
-  direction's fields are empty, and the report's explanation goes to standard error, under the
-  file's name. Is that where you want it?
-
 ## Rules that must always hold
 1. Flipping a pole never changes my answer, even for near-vertical layers.
 2. The mean plane and the fold axis are those of my layers, with the dip to the right of the strike.
@@ -27,6 +22,7 @@
 12. I get no answer from a regular file that I named, if its size or modification time changed while
     it was read.
 13. A row's name never starts with `=`, `+`, `-` or `@`, quoted or not, and still names my file.
+14. I never get a row with a withheld result unless its explanation has been written.
 
 ## Other rules that a user would notice
 - Results are rounded to 0.1°, and the next two rules go by the rounded angle. One that's exactly
@@ -49,5 +45,6 @@
 - `--within` counts the decimal places of its angle's value, as `--tolerance` does. So `10.50` is
   taken as 10.5, and `10.55` is a bad option.
 - A result that `--within` withholds keeps its margin in the row, as it does in the report.
+- A standard error that's closed, or is a pipe whose reader has gone, loses a row's explanation.
 - A row ends with LF. After any added `./`, its name has the very bytes that were typed, even if
   they aren't UTF-8. Only the first byte decides about `./`, so ` =1` with its space gets none.

@@ -186,10 +186,11 @@ fn answer_from(
   }
 }
 
-// The name tells apart the files in a loop.
+// The name tells apart the files in a loop. `io.print_error` would ignore a write that fails.
 fn explain(options: Options, explanations: [Text]) {
   name = system.unquoted_line(options.file_name() else "standard input")
-  io.print_error("bedding: {name}\n{explanations.join("\n")}")
+  written = Stderr.write("bedding: {name}\n{explanations.join("\n")}\n")
+  if written is :failed(reason) { fail io.Error { path: "standard error", reason } }
 }
 
 fn complain(exit_code: u8, message: Str) -> u8 {
@@ -210,15 +211,7 @@ fn main() -> u8 {
     }
   }
 
-  // No row is written until what it withholds has been explained.
-  claim before io.write_stdout(_) {
-    any answer_for returned answer {
-      answer.explanations.is_empty()
-        or any explain(_, told) returned _ { told == answer.explanations }
-    }
-  }
-
-  // That means that standard error has accepted those very explanations.
+  // No row is written until standard error has accepted the explanations of what it withholds.
   claim before io.write_stdout(_) {
     any answer_for returned answer {
       answer.explanations.is_empty()
@@ -228,9 +221,13 @@ fn main() -> u8 {
     }
   }
 
-  // A file with a measurement and no bad line gets one answer, and a bad line's number is told.
+  // A file that's read and has a measurement gets one answer, unless a row's explanation is lost.
   claim io.write_stdout.calls.size <= 1
-  claim after read_poles returned contents { contents.poles.count == 0 or io.write_stdout called }
+  claim after read_poles returned contents {
+    contents.poles.count == 0 or io.write_stdout called or Stderr.write returned :failed(_)
+  }
+
+  // A bad line's number is told.
   claim after read_poles failed BadLine(line) {
     any complain(_, message) returned _ { message == "line {line.number}: {line.mistake.message}" }
   }
@@ -246,7 +243,11 @@ fn main() -> u8 {
   if contents.poles.count == 0 { return complain(1, "there are no measurements") }
 
   answer = answer_for(contents, options)
-  if not answer.explanations.is_empty() { explain(options, answer.explanations) }
+  if not answer.explanations.is_empty() {
+    explain(options, answer.explanations) catch e {
+      return complain(3, "there's no row, since its explanation was lost: {e}")
+    }
+  }
 
   io.write_stdout(answer.output) catch e { return complain(3, "the output is incomplete: {e}") }
 

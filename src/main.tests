@@ -1178,3 +1178,12 @@ test "a row whose explanation is lost isn't written" with scenarios {
     expect outcome.exit_code == 3 and outcome.stdout == ""
   })
 }
+
+test "a name in an explanation can't add a line or steer the terminal" with scenarios {
+  with_tool(() => {
+    name = "a\n\u{1b}[31m\u{202e}b"
+    write_file(name, "120 35\n")
+    outcome = run_command(shlex.join(["--row", name]))
+    expect outcome.stderr.lines()[0] == `bedding: a\x0a\x1b[31m\xe2\x80\xaeb`
+  })
+}
