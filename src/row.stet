@@ -11,7 +11,7 @@ pub fn row(name: [u8], analysis: Analysis, on_plane: Verdict?, on_axis: Verdict?
       + number_fields(analysis, on_plane, on_axis).join(",").bytes
       + "\n".bytes
 
-  // A spreadsheet never finds a formula in the first cell, whether or not that's quoted.
+  // The first cell never starts like a formula, whether or not it's quoted.
   claim result[if result[0] == '"' { 1 } else { 0 }] is not '=' | '+' | '-' | '@'
 
   concat([name_field(name), ",{number_fields(analysis, on_plane, on_axis).join(",")}\n"])
