@@ -6,7 +6,9 @@ import sim
 import tasks
 import unix { Stderr }
 import server/scenarios { CommandResult, main_host, run_command, start_command, write_file }
+import ./analysis { Tolerance }
 import ./layers { Degrees, Layer }
+import ./margins { Separation }
 import ./plain_model
 
 const fold = "strike,dip\r\n0,30\r\n180,30"
