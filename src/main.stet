@@ -3,13 +3,12 @@ import cli
 import io
 import system
 import unix { Stderr }
-import ./analysis { Analysis, analyze }
 import ./field_file { BadLine, FieldFile }
 import ./layout
-import ./margins { Verdict, judge }
 import ./options { Options }
 import ./report { report, withheld_entries }
 import ./row { row }
+import ./summary { Summary, summarize }
 
 // A row has no room to say why a result is withheld, so its explanations go to standard error.
 data Answer { output: List<u8>, explanations: List<Text> = [] }
@@ -97,57 +96,19 @@ fn read_lines(take input: io.Reader, keeps_measurements: Bool) -> FieldFile {
   measurements
 }
 
-fn answer_for(file: FieldFile, options: Options) -> Answer {
-  require file.poles.count > 0, file.keeps_measurements == options.wants_margins()
-
-  // No option but the tolerance changes the analysis, and unless margins are asked for, nothing is
-  // added to it. The row is made from the same findings as the report.
-  spec found = analyze(file.poles, options.tolerance)
-  claim if options.margins or options.margin_limit is not none {
-    result == answer_from(
-      found,
-      judge(:mean_plane, file, options.tolerance, options.margin_limit),
-      judge(:fold_axis, file, options.tolerance, options.margin_limit),
-      options,
-    )
-  } else {
-    result == answer_from(found, none, none, options)
-  }
-
-  analysis = analyze(file.poles, options.tolerance)
-  if not options.wants_margins() { return answer_from(analysis, none, none, options) }
-
-  answer_from(
-    analysis,
-    judge(:mean_plane, file, options.tolerance, options.margin_limit),
-    judge(:fold_axis, file, options.tolerance, options.margin_limit),
-    options,
-  )
-}
-
-fn answer_from(
-  analysis: Analysis,
-  on_plane: Verdict?,
-  on_axis: Verdict?,
-  options: Options,
-) -> Answer {
+// The row is made from the same summary as the report.
+fn format_answer(summary: Summary, options: Options) -> Answer {
   claim if options.row {
-    result.output
-        == row(system.raw_name_bytes(options.file_name() else ""), analysis, on_plane, on_axis)
-      and result.explanations == withheld_entries(analysis, on_plane, on_axis)
+    result.output == row(system.raw_name_bytes(options.file_name() else ""), summary)
+      and result.explanations == withheld_entries(summary)
   } else {
-    result.output == report(analysis, on_plane, on_axis).bytes and result.explanations.is_empty()
+    result.output == report(summary).bytes and result.explanations.is_empty()
   }
 
-  if not options.row {
-    return Answer { output: report(analysis, on_plane, on_axis).into_bytes() }
-  }
+  if not options.row { return Answer { output: report(summary).into_bytes() } }
 
   name = system.raw_name_bytes(options.file_name() else "")
-  Answer {
-    output: row(name, analysis, on_plane, on_axis),
-    explanations: withheld_entries(analysis, on_plane, on_axis),
-  }
+  Answer { output: row(name, summary), explanations: withheld_entries(summary) }
 }
 
 // The name tells apart the files in a loop. `io.print_error` would ignore a write that fails.
@@ -170,14 +131,15 @@ fn main() -> u8 {
   claim before io.write_stdout(output) {
     any cli.read<Options> returned options {
       any read_poles(file, _) returned contents {
-        identical(file, options.file) and output == answer_for(contents, options).output
+        identical(file, options.file)
+          and output == format_answer(summarize(contents, options), options).output
       }
     }
   }
 
   // No row is written until standard error has accepted the explanations of what it withholds.
   claim before io.write_stdout(_) {
-    any answer_for returned answer {
+    any format_answer returned answer {
       answer.explanations.is_empty()
         or any Stderr.write(written) returned :done {
           written.ends_with("{answer.explanations.join("\n")}\n")
@@ -206,7 +168,7 @@ fn main() -> u8 {
 
   if contents.poles.count == 0 { return complain(1, "there are no measurements") }
 
-  answer = answer_for(contents, options)
+  answer = format_answer(summarize(contents, options), options)
   if not answer.explanations.is_empty() {
     explain(options, answer.explanations) catch e {
       return complain(3, "there's no row, since its explanation was lost: {e}")

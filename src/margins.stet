@@ -1,6 +1,6 @@
 // Finds how far a direction can be trusted, by leaving out each measurement in turn.
 import vectors { Vec3 }
-import ./analysis { Analysis, Direction, Tolerance, analyze }
+import ./analysis { Direction, Tolerance, analyze }
 import ./attitude { Angle }
 import ./field_file { FieldFile }
 import ./layout
@@ -25,74 +25,38 @@ spec fn Margin.needs_line(self, number: Int) -> Bool {
   self is :withheld_without(lines) and lines.has(number)
 }
 
-// What becomes of a result that passed the tolerance.
-pub type Verdict = accepted(Margin) | rejected(limit: Separation, margin: Margin)
-
-// Whether a result is withheld, by either the tolerance or a limit on its margin.
-pub spec fn is_withheld(direction: Direction, analysis: Analysis, verdict: Verdict?) -> Bool {
-  analysis.withholds(direction) or verdict is some(:rejected(_, _))
+pub fn Margin.is_within(self, margin_limit: Separation) -> Bool {
+  self is :found(angle, _, _) and angle <= margin_limit
 }
 
 // What leaving out one line does to a result. There's no turn if the result is then withheld.
 data Omission { line_number: Int, turn: Turn? }
 
-// Returns none if the tolerance withholds the result.
-pub fn judge(
-  direction: Direction,
-  file: FieldFile,
-  tolerance: Tolerance,
-  limit: Separation?,
-) -> Verdict? {
+// Only a result that passes the tolerance has a direction to turn.
+pub fn margin_of(direction: Direction, file: FieldFile, tolerance: Tolerance) -> Margin {
   require file.keeps_measurements, file.poles.count > 0
+  proved require not analyze(file.poles, tolerance).withholds(direction)
 
-  claim (result is none) == analyze(file.poles, tolerance).withholds(direction)
-
-  // With a limit, nothing is accepted that has no margin, or a wider one.
-  claim if result is some(:accepted(margin)) {
-    margin == margin_of(direction, file, tolerance)
-      and if limit is some(widest) { margin is :found(angle, _, _) and angle <= widest }
-  }
-
-  // Nothing else is rejected.
-  claim if result is some(:rejected(widest, margin)) {
-    margin == margin_of(direction, file, tolerance)
-      and widest == limit
-      and if margin is :found(angle, _, _) { angle > widest }
-  }
-
-  margin = try margin_of(direction, file, tolerance)
-  if limit is some(widest) and not margin.is_within(widest) { return :rejected(widest, margin) }
-  :accepted(margin)
-}
-
-fn Margin.is_within(self, limit: Separation) -> Bool {
-  self is :found(angle, _, _) and angle <= limit
-}
-
-fn margin_of(direction: Direction, file: FieldFile, tolerance: Tolerance) -> Margin? {
-  require file.keeps_measurements, file.poles.count > 0
-
-  claim (result is none) == analyze(file.poles, tolerance).withholds(direction)
-  claim if result is some(margin) { (margin is :too_few) == (file.poles.count < 4) }
+  claim (result is :too_few) == (file.poles.count < 4)
 
   // A measurement's line is named exactly when the others' sum is withheld, and no other line is.
-  claim if result is some(margin) and file.poles.count >= 4 {
+  claim if file.poles.count >= 4 {
     every one in file.measurements {
       if analyze(file.poles.minus(one.pole), tolerance) returns rest {
-        margin.needs_line(one.line_number) == rest.withholds(direction)
+        result.needs_line(one.line_number) == rest.withholds(direction)
       }
     }
   }
 
-  claim if result is some(:withheld_without(lines)) {
+  claim if result is :withheld_without(lines) {
     every line in lines {
       any one in file.measurements { one.line_number == line }
     }
   }
 
-  whole = try analyze(file.poles, tolerance).vector(direction)
   if file.poles.count < min_measurements { return :too_few }
 
+  whole = analyze(file.poles, tolerance).vector(direction) else panic("it passed the tolerance")
   margin_from(omit_each(direction, file, tolerance, whole))
 }
 
@@ -172,9 +136,10 @@ pub proof fn a_line_is_named_if_deleting_it_withholds(
 ) {
   require file.keeps_measurements, file.poles.count >= 4, 1 <= number <= file.lines.size
   require shorter.lines == file.lines[..number - 1] + file.lines[number..]
+  require not analyze(file.poles, tolerance).withholds(direction)
 
   claim shorter.poles.count > 0
-  claim if margin_of(direction, file, tolerance) returns some(margin) {
+  claim if margin_of(direction, file, tolerance) returns margin {
     if analyze(shorter.poles, tolerance) returns rest {
       margin.needs_line(number) == rest.withholds(direction)
     }

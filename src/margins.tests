@@ -1,6 +1,6 @@
 import vectors { vec3 }
 
-fn file_of(lines: [Str]) -> FieldFile {
+pub fn file_of(lines: [Str]) -> FieldFile {
   var file = FieldFile.new(keeps_measurements: true)
   for line in lines { file.add_line(line) }
   file
@@ -28,10 +28,6 @@ test "the margin follows the formula, up to 90°" {
 test "the margin uses unrounded turns, and the lines that turn most go by rounded ones" {
   expect margin_for([0.04, 0.04, 0.04, 0]) == :found(0.2, 0, [1, 2, 3, 4])
   expect margin_for([0.96, 0.94, 1.04, 0]) == :found(5.9, 1, [1, 3])
-}
-
-test "a result that the tolerance withholds has nothing to add, however few the lines" {
-  expect margin_of(:fold_axis, file_of(List.filled(each(1..6), "10 20"[..])), 0) is none
 }
 
 test "a margin needs four measurements, and that's said before any line is named" {

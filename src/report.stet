@@ -1,85 +1,94 @@
-// Words an analysis for the person who ran the command.
-import ./analysis { Analysis, Eigenvalue }
-import ./attitude { Bearing }
-import ./margins { Margin, Verdict, is_withheld, min_measurements }
+// Words a summary for the person who ran the command.
+import ./analysis { Eigenvalue, Fraction }
+import ./attitude { Bearing, Line, Plane }
+import ./margins { Margin, min_measurements }
+import ./summary { Reason, Summary }
 
 // The lines of an explanation start under the values.
 const indent = "              "
 
 const max_listed_lines = 5
 
-pub fn report(analysis: Analysis, on_plane: Verdict? = none, on_axis: Verdict? = none) -> Text {
-  values = [analysis.largest, analysis.middle, analysis.smallest].map(value => four_places(value))
+pub fn report(summary: Summary) -> Text {
+  values = [summary.largest, summary.middle, summary.smallest].map(value => four_places(value))
   """
-    Measurements: {analysis.count}
+    Measurements: {summary.count}
     Eigenvalues:  {values.join("  ")}
-    {plane_entry(analysis, on_plane)}
-    {axis_entry(analysis, on_axis)}
+    {plane_entry(summary)}
+    {axis_entry(summary)}
 
     """
 }
 
 // The report's entry for each result that's withheld, which says why.
-pub fn withheld_entries(analysis: Analysis, on_plane: Verdict?, on_axis: Verdict?) -> List<Text> {
-  claim result.has(plane_entry(analysis, on_plane)) == is_withheld(:mean_plane, analysis, on_plane)
-  claim result.has(axis_entry(analysis, on_axis)) == is_withheld(:fold_axis, analysis, on_axis)
+pub fn withheld_entries(summary: Summary) -> List<Text> {
+  claim result.has(plane_entry(summary)) == (summary.mean_plane is :withheld(_))
+  claim result.has(axis_entry(summary)) == (summary.fold_axis is :withheld(_))
 
   var entries = List<Text>()
-  if analysis.mean_plane is :withheld or on_plane is some(:rejected(_, _)) {
-    entries.push(plane_entry(analysis, on_plane))
-  }
-
-  if analysis.fold_axis is :withheld or on_axis is some(:rejected(_, _)) {
-    entries.push(axis_entry(analysis, on_axis))
-  }
-
+  if summary.mean_plane is :withheld(_) { entries.push(plane_entry(summary)) }
+  if summary.fold_axis is :withheld(_) { entries.push(axis_entry(summary)) }
   entries
 }
 
-fn plane_entry(analysis: Analysis, verdict: Verdict?) -> Text {
-  "Mean plane:   {with_verdict(mean_plane(analysis), verdict)}"
+fn plane_entry(summary: Summary) -> Text {
+  text = match summary.mean_plane {
+    :given(plane, margin) => with_margin(describe_plane(plane), margin)
+    :withheld(reason) =>
+      explanation(reason, summary.tolerance, "largest", "No one orientation dominates the layers")
+  }
+
+  "Mean plane:   {text}"
 }
 
-fn axis_entry(analysis: Analysis, verdict: Verdict?) -> Text {
-  "Fold axis:    {with_verdict(fold_axis(analysis), verdict)}"
+fn axis_entry(summary: Summary) -> Text {
+  text = match summary.fold_axis {
+    :given(axis, margin) => with_margin(describe_axis(axis), margin)
+    :withheld(reason) => explanation(
+      reason,
+      summary.tolerance,
+      "smallest",
+      "The layers don't clearly bend around one line",
+    )
+  }
+
+  "Fold axis:    {text}"
 }
 
-fn mean_plane(analysis: Analysis) -> Text {
-  match analysis.mean_plane {
-    :found(:dipping(strike, dip)) => "strike {compass(strike)}, dip {dip}°"
-    :found(:horizontal) => "horizontal (dip 0.0°, so it has no strike)"
-    :withheld => explanation(analysis, "largest", "No one orientation dominates the layers")
+fn describe_plane(plane: Plane) -> Text {
+  match plane {
+    :dipping(strike, dip) => "strike {compass(strike)}, dip {dip}°"
+    :horizontal => "horizontal (dip 0.0°, so it has no strike)"
   }
 }
 
-fn fold_axis(analysis: Analysis) -> Text {
-  match analysis.fold_axis {
-    :found(:plunging(trend, plunge)) => "trend {compass(trend)}, plunge {plunge}°"
-    :found(:vertical) => "vertical (plunge 90.0°, so it has no trend)"
-    :withheld => explanation(analysis, "smallest", "The layers don't clearly bend around one line")
+fn describe_axis(axis: Line) -> Text {
+  match axis {
+    :plunging(trend, plunge) => "trend {compass(trend)}, plunge {plunge}°"
+    :vertical => "vertical (plunge 90.0°, so it has no trend)"
   }
 }
 
-fn explanation(analysis: Analysis, rank: Str, meaning: Str) -> Text {
-  tolerance = analysis.tolerance.text().without_trailing_zeros()
-  """
-    withheld
-    {indent}The {rank} eigenvalue is within {tolerance} (the tolerance) of the middle one.
-    {indent}{meaning}, so this would be mostly noise.
-    """
+fn with_margin(description: Str, margin: Margin?) -> Text {
+  claim if margin is none { result == description } else { result.starts_with("{description}\n") }
+
+  if margin is some(shown) { "{description}\n{indent}{margin_lines(shown)}" } else { description }
 }
 
-fn with_verdict(finding: Str, verdict: Verdict?) -> Text {
-  claim if verdict is none { result == finding }
-  claim if verdict is some(:accepted(_)) { result.starts_with("{finding}\n") }
-  claim if verdict is some(:rejected(_, _)) { result.starts_with("withheld\n") }
+// `rank` names the result's eigenvalue, and `meaning` is what a near tie says about the layers.
+fn explanation(reason: Reason, tolerance: Fraction, rank: Str, meaning: Str) -> Text {
+  claim result.starts_with("withheld\n")
 
-  match verdict {
-    none => finding
-    some(:accepted(margin)) => "{finding}\n{indent}{margin_lines(margin)}"
-    some(:rejected(limit, margin)) => """
+  gap = tolerance.text().without_trailing_zeros()
+  match reason {
+    :near_tie => """
       withheld
-      {indent}The layers don't pin it down to within {limit}°.
+      {indent}The {rank} eigenvalue is within {gap} (the tolerance) of the middle one.
+      {indent}{meaning}, so this would be mostly noise.
+      """
+    :uncertain(margin_limit, margin) => """
+      withheld
+      {indent}The layers don't pin it down to within {margin_limit}°.
       {indent}{margin_lines(margin)}
       """
   }

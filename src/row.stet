@@ -1,20 +1,16 @@
-// Writes an analysis as one row of a spreadsheet, with commas between the fields.
-import ./analysis { Analysis }
-import ./margins { Verdict, is_withheld }
+// Writes a summary as one row of a spreadsheet, with commas between the fields.
+import ./attitude { Line, Plane }
 import ./report { four_places }
+import ./summary { Outcome, Summary }
 
 // The name is bytes, since a file's name needn't be UTF-8.
-pub fn row(name: [u8], analysis: Analysis, on_plane: Verdict?, on_axis: Verdict?) -> List<u8> {
-  claim result
-    == name_field(name)
-      + ",".bytes
-      + number_fields(analysis, on_plane, on_axis).join(",").bytes
-      + "\n".bytes
+pub fn row(name: [u8], summary: Summary) -> List<u8> {
+  claim result == name_field(name) + ",".bytes + number_fields(summary).join(",").bytes + "\n".bytes
 
   // The first cell never starts like a formula, whether or not it's quoted.
   claim result[if result[0] == '"' { 1 } else { 0 }] is not '=' | '+' | '-' | '@'
 
-  concat([name_field(name), ",{number_fields(analysis, on_plane, on_axis).join(",")}\n"])
+  concat([name_field(name), ",{number_fields(summary).join(",")}\n"])
 }
 
 fn name_field(name: [u8]) -> List<u8> { quoted_if_needed(unlike_a_formula(name)) }
@@ -30,49 +26,49 @@ fn quoted_if_needed(name: [u8]) -> List<u8> {
   concat(["\"", name.replace("\"", "\"\""), "\""])
 }
 
-fn number_fields(analysis: Analysis, on_plane: Verdict?, on_axis: Verdict?) -> [Text; 10] {
-  claim result[0] == "{analysis.count}"
-  claim result[1] == four_places(analysis.largest)
-  claim result[2] == four_places(analysis.middle)
-  claim result[3] == four_places(analysis.smallest)
+fn number_fields(summary: Summary) -> [Text; 10] {
+  claim result[0] == "{summary.count}"
+  claim result[1] == four_places(summary.largest)
+  claim result[2] == four_places(summary.middle)
+  claim result[3] == four_places(summary.smallest)
 
   // A direction that the report gives is in the row, with the same angles.
-  claim if on_plane is not some(:rejected(_, _)) and analysis.mean_plane is :found(plane) {
+  claim if summary.mean_plane is :given(plane, _) {
     (result[4], result[5])
       == if plane is :dipping(strike, dip) { ("{strike}", "{dip}") } else { ("", "0.0") }
   }
 
-  claim if on_axis is not some(:rejected(_, _)) and analysis.fold_axis is :found(line) {
+  claim if summary.fold_axis is :given(line, _) {
     (result[6], result[7])
       == if line is :plunging(trend, plunge) { ("{trend}", "{plunge}") } else { ("", "90.0") }
   }
 
   // No part of a withheld direction reaches the spreadsheet.
-  claim if is_withheld(:mean_plane, analysis, on_plane) { result[4] == "" and result[5] == "" }
-  claim if is_withheld(:fold_axis, analysis, on_axis) { result[6] == "" and result[7] == "" }
+  claim if summary.mean_plane is :withheld(_) { result[4] == "" and result[5] == "" }
+  claim if summary.fold_axis is :withheld(_) { result[6] == "" and result[7] == "" }
 
-  claim is_margin_in(result[8], on_plane), is_margin_in(result[9], on_axis)
+  claim is_margin_in(result[8], summary.mean_plane), is_margin_in(result[9], summary.fold_axis)
 
-  (strike, dip) = strike_and_dip(analysis, on_plane)
-  (trend, plunge) = trend_and_plunge(analysis, on_axis)
+  (strike, dip) = plane_fields(summary.mean_plane)
+  (trend, plunge) = axis_fields(summary.fold_axis)
   [
-    "{analysis.count}",
-    four_places(analysis.largest),
-    four_places(analysis.middle),
-    four_places(analysis.smallest),
+    "{summary.count}",
+    four_places(summary.largest),
+    four_places(summary.middle),
+    four_places(summary.smallest),
     strike,
     dip,
     trend,
     plunge,
-    margin_field(on_plane),
-    margin_field(on_axis),
+    margin_field(summary.mean_plane),
+    margin_field(summary.fold_axis),
   ]
 }
 
-spec fn is_margin_in(field: Str, verdict: Verdict?) -> Bool {
-  match verdict {
-    none => field == ""
-    some(:accepted(margin)) | some(:rejected(_, margin)) => if margin is :found(angle, _, _) {
+spec fn is_margin_in<T>(field: Str, outcome: Outcome<T>) -> Bool {
+  match outcome {
+    :given(_, none) | :withheld(:near_tie) => field == ""
+    :given(_, some(margin)) | :withheld(:uncertain(_, margin)) => if margin is :found(angle, _, _) {
       field == "{angle}"
     } else {
       field == ""
@@ -80,30 +76,27 @@ spec fn is_margin_in(field: Str, verdict: Verdict?) -> Bool {
   }
 }
 
-fn strike_and_dip(analysis: Analysis, verdict: Verdict?) -> (Text, Text) {
-  if verdict is some(:rejected(_, _)) { return ("", "") }
-
-  match analysis.mean_plane {
-    :found(:dipping(strike, dip)) => ("{strike}", "{dip}")
-    :found(:horizontal) => ("", "0.0")
-    :withheld => ("", "")
+fn plane_fields(mean_plane: Outcome<Plane>) -> (Text, Text) {
+  match mean_plane {
+    :given(:dipping(strike, dip), _) => ("{strike}", "{dip}")
+    :given(:horizontal, _) => ("", "0.0")
+    :withheld(_) => ("", "")
   }
 }
 
-fn trend_and_plunge(analysis: Analysis, verdict: Verdict?) -> (Text, Text) {
-  if verdict is some(:rejected(_, _)) { return ("", "") }
-
-  match analysis.fold_axis {
-    :found(:plunging(trend, plunge)) => ("{trend}", "{plunge}")
-    :found(:vertical) => ("", "90.0")
-    :withheld => ("", "")
+fn axis_fields(fold_axis: Outcome<Line>) -> (Text, Text) {
+  match fold_axis {
+    :given(:plunging(trend, plunge), _) => ("{trend}", "{plunge}")
+    :given(:vertical, _) => ("", "90.0")
+    :withheld(_) => ("", "")
   }
 }
 
 // A result that's withheld for its margin still has that margin, as in the report.
-fn margin_field(verdict: Verdict?) -> Text {
-  match verdict {
-    some(:accepted(:found(angle, _, _))) | some(:rejected(_, :found(angle, _, _))) => "{angle}"
+fn margin_field<T>(outcome: Outcome<T>) -> Text {
+  match outcome {
+    :given(_, some(:found(angle, _, _))) | :withheld(:uncertain(_, :found(angle, _, _))) =>
+      "{angle}"
     else => ""
   }
 }
