@@ -1,5 +1,6 @@
 // Reads a file of measurements, which has a strike and a dip on each line.
-import ./layers { Degrees, Dip, Layer, Pole, Strike }
+import ./counting
+import ./layers { Degrees, Dip, Layer, Measurement, Strike }
 import ./layout
 import ./tensor { PoleSum }
 
@@ -17,8 +18,6 @@ const error_values: List<Text> = [
 
 pub data BadLine { number: Int, mistake: Mistake }
 
-pub data Measurement { line_number: Int, pole: Pole }
-
 // What has been read so far. Unless it keeps the measurements, it doesn't grow with the file.
 pub type FieldFile {
   pub readonly poles: PoleSum,
@@ -28,9 +27,9 @@ pub type FieldFile {
   pub readonly lines: ProofOnly<List<List<u8>>>,
 }
   claim @lines_read == @lines.size
-  claim @poles.is_sum_of(layout.poles_on(@lines))
+  claim @poles.is_sum_of(counting.poles_on(@lines))
   claim if @keeps_measurements {
-    layout.are_measurements_on(@measurements, @lines)
+    counting.are_measurements_on(@measurements, @lines)
   } else {
     @measurements.is_empty()
   }
@@ -72,11 +71,11 @@ pub fn FieldFile.add_line(edit self, line: [u8]) {
 
     // Each line so far was good, and is in the sum.
     invariant every earlier in parts[..done] { not layout.is_bad(earlier) }
-      and @poles.is_sum_of(layout.poles_on(@lines))
+      and @poles.is_sum_of(counting.poles_on(@lines))
 
-    proof layout.one_more_line(@poles, @lines, part)
+    proof counting.one_more_line(@poles, @lines, part)
     if @keeps_measurements {
-      proof layout.one_more_measurement(@measurements, @lines, part)
+      proof counting.one_more_measurement(@measurements, @lines, part)
     }
 
     @lines_read += 1

@@ -2,6 +2,7 @@
 // meanwhile. field_file.stet makes sense of the lines.
 import cli
 import io
+import ./counting
 import ./field_file { BadLine, FieldFile }
 import ./layout
 
@@ -85,6 +86,6 @@ fn parse_stream(take input: io.Reader, keeps_measurements: Bool) -> FieldFile {
   prove every line in lines { not layout.is_bad(line) }
 
   // Each measurement among them counts once.
-  prove measurements.poles.is_sum_of(layout.poles_on(lines))
+  prove measurements.poles.is_sum_of(counting.poles_on(lines))
   measurements
 }

@@ -14,6 +14,9 @@ pub const pole_length = 1_000_000_000_000
 pub type Component = Int where -pole_length <= it <= pole_length
 pub data Pole { north: Component, east: Component, down: Component }
 
+// A layer's pole, and the line of the file that it came from, counting from 1.
+pub data Measurement { line_number: Int, pole: Pole }
+
 pub fn Pole.flipped(self) -> Pole {
   claim result.north + @north == 0, result.east + @east == 0, result.down + @down == 0
 

@@ -2,6 +2,7 @@
 import vectors { Vec3 }
 import ./analysis { Direction, Tolerance, analyze }
 import ./attitude { Angle }
+import ./counting
 import ./field_file { FieldFile }
 import ./layout
 
@@ -145,7 +146,7 @@ pub proof fn a_line_is_named_if_deleting_it_withholds(
     }
   }
 
-  layout.one_line_fewer(file.poles, file.lines, number - 1, shorter.poles)
+  counting.one_line_fewer(file.poles, file.lines, number - 1, shorter.poles)
   if layout.layer_on(file.lines[number - 1]) is none {
     // Deleting a line that has no measurement changes nothing, and such a line is never named.
     prove shorter.poles == file.poles
