@@ -68,16 +68,6 @@ pub fn PoleSum.mean(self) -> Matrix {
   ]
 }
 
-pub proof fn flipping_a_pole_changes_nothing(sum: PoleSum, pole: Pole) {
-  claim if sum.plus(pole) returns next { sum.plus(pole.flipped()) == next }
-}
-
-pub proof fn swapping_two_poles_changes_nothing(sum: PoleSum, first: Pole, second: Pole) {
-  claim if sum.plus(first).plus(second) returns one_way {
-    if sum.plus(second).plus(first) returns other_way { one_way == other_way }
-  }
-}
-
 // However many poles are flipped, and however they're then reordered, they have the same sum.
 pub proof fn flips_and_order_change_nothing(
   sum: PoleSum,
