@@ -34,7 +34,7 @@ pub type FieldFile {
     @measurements.is_empty()
   }
 
-pub fn FieldFile.new(keeps_measurements: Bool = false) -> FieldFile {
+pub fn FieldFile.new(keeps_measurements: Bool) -> FieldFile {
   claim result.lines.size == 0, result.keeps_measurements == keeps_measurements
 
   FieldFile {
@@ -46,8 +46,9 @@ pub fn FieldFile.new(keeps_measurements: Bool = false) -> FieldFile {
   }
 }
 
-pub fn FieldFile.add_line(edit self, line: [u8]) {
-  spec parts = line.parts('\r')
+// `text` has no LF, but it's several lines if it has a CR.
+pub fn FieldFile.add_lines(edit self, text: [u8]) {
+  spec parts = text.parts('\r')
   claim fails == any part in parts { layout.is_bad(part) }
   claim if succeeds { @lines == old @lines + parts }
   claim @keeps_measurements == old @keeps_measurements
@@ -61,7 +62,7 @@ pub fn FieldFile.add_line(edit self, line: [u8]) {
   }
 
   // Some spreadsheets end lines with a lone CR, and a comment mustn't swallow what follows one.
-  for part in line.split('\r') {
+  for part in text.split('\r') {
     spec done = parts.size - _rest.remaining().size
 
     invariant 0 <= done and _rest.remaining() == parts[done..]

@@ -1,6 +1,6 @@
 fn poles_in(lines: [Str]) -> PoleSum {
-  var file = FieldFile.new()
-  for line in lines { file.add_line(line) }
+  var file = FieldFile.new(keeps_measurements: false)
+  for line in lines { file.add_lines(line) }
   file.poles
 }
 
@@ -81,9 +81,9 @@ test "a lone CR counts toward a line's number, even after a blank line" {
 }
 
 test "every layer that's written counts once" (layers: List<Layer>) {
-  var file = FieldFile.new(), expected = PoleSum {}
+  var file = FieldFile.new(keeps_measurements: false), expected = PoleSum {}
   for layer in layers {
-    file.add_line("{layer.strike} {layer.dip}")
+    file.add_lines("{layer.strike} {layer.dip}")
     expected = expected.plus(layer.pole())
   }
 
@@ -93,16 +93,17 @@ test "every layer that's written counts once" (layers: List<Layer>) {
 test "a damaged line is counted or refused, unless it became a comment" (position: u8, byte: u8) {
   var line = copy "120.5, 35 # limb".bytes
   line[Int(position) % line.size] = byte
-  var file = FieldFile.new()
-  file.add_line(line) catch _ { return }
+  var file = FieldFile.new(keeps_measurements: false)
+  file.add_lines(line) catch _ { return }
   expect file.poles.count == if line[0] == '#' { 0 } else { 1 }
 }
 
 test "measurements are kept only on request, with the numbers that a refusal would give" {
-  var kept = FieldFile.new(keeps_measurements: true), summed = FieldFile.new()
+  var kept = FieldFile.new(keeps_measurements: true)
+  var summed = FieldFile.new(keeps_measurements: false)
   for line in ["strike dip", "10 20\r\r10 20", "# hinge", "30 40"] {
-    kept.add_line(line)
-    summed.add_line(line)
+    kept.add_lines(line)
+    summed.add_lines(line)
   }
 
   (limb, hinge) = (Layer { strike: 10, dip: 20 }.pole(), Layer { strike: 30, dip: 40 }.pole())

@@ -63,12 +63,12 @@ fn refuse_if_changed(file: io.File, at_start: io.Stat) {
 fn parse_stream(take input: io.Reader, keeps_measurements: Bool) -> FieldFile {
   // A failure partway through the file is never taken for its end.
   claim if succeeds {
-    io.Reader.each_line returned _ and FieldFile.add_line never failed
+    io.Reader.each_line returned _ and FieldFile.add_lines never failed
   }
 
   claim if succeeds { result.keeps_measurements == keeps_measurements }
   claim if fails BadLine(told) {
-    any FieldFile.add_line failed found { found == told }
+    any FieldFile.add_lines failed found { found == told }
   }
 
   var measurements = FieldFile.new(keeps_measurements)
@@ -78,7 +78,7 @@ fn parse_stream(take input: io.Reader, keeps_measurements: Bool) -> FieldFile {
     invariant measurements.lines == lines
 
     spec lines += line.parts('\r')
-    measurements.add_line(line)
+    measurements.add_lines(line)
   })
 
   // No claim can name the lines that `each_line` passes on, so these two steps state the rules.

@@ -690,23 +690,24 @@ test "margins agree with deleting each line, and with a plain model" with scenar
 test "--within gives a result unchanged if its printed margin passes, or else says why not" (
   first: Layer,
   others: List<Layer>,
-  limit: Separation,
+  margin_limit: Separation,
 ) with scenarios {
   lines = written_out([first] + others)
-  reason = "withheld\n              The layers don't pin it down to within {limit}°."
+  reason = "withheld\n              The layers don't pin it down to within {margin_limit}°."
   with_tool(() => {
     plain = run_command("-t 0", input: lines.join("\n")).stdout
-    for options in ["-t 0 --margins", "-t 0 --within {limit}"] {
+    for options in ["-t 0 --margins", "-t 0 --within {margin_limit}"] {
       expect run_command(options, input: lines.join("\n")).stdout.lines()[..2] == plain.lines()[..2]
     }
 
     expected = results_of("-t 0 --margins", lines).map(printed => {
-      passes = printed.contains("Margin:") and numbers_after("Margin:", printed)[0] <= F64(limit)
+      passes =
+        printed.contains("Margin:") and numbers_after("Margin:", printed)[0] <= F64(margin_limit)
       if passes or printed.starts_with("withheld") { return "{printed}" }
       "{reason}{printed[printed.find_or_end('\n')..]}"
     })
 
-    expect results_of("-t 0 --within {limit}", lines) == expected
+    expect results_of("-t 0 --within {margin_limit}", lines) == expected
   })
 }
 
@@ -879,10 +880,15 @@ test "a row has the report's numbers, for any layers and options" (
   first: Layer,
   others: List<Layer>,
   tolerance: Tolerance,
-  limit: Separation,
+  margin_limit: Separation,
 ) with scenarios {
   with_tool(() => {
-    for options in ["", "-t {tolerance}", "-t {tolerance} --margins", "-t 0 --within {limit}"] {
+    for options in [
+      "",
+      "-t {tolerance}",
+      "-t {tolerance} --margins",
+      "-t 0 --within {margin_limit}",
+    ] {
       expect_row_as_in_report(options, written_out([first] + others))
     }
   })

@@ -108,6 +108,11 @@ fn lines_where(omissions: [Omission], counts: fn(Turn?) -> Bool) -> List<Int> {
   omissions.filter(omission => counts(omission.turn)).map(omission => omission.line_number)
 }
 
+// The root of the sum of the turns' squares estimates the direction's standard error, by the
+// jackknife. The 2 is there because two standard errors hold the truth about 95% of the time. With
+// few measurements that estimate is itself rough, so it's widened by (n − 1) / (n − 3), which is
+// the variance of Student's t with n − 1 degrees of freedom. That's why a margin needs four of
+// them.
 fn margin_angle(turns: [Turn]) -> Separation {
   require turns.size >= min_measurements
 

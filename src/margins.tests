@@ -2,7 +2,7 @@ import vectors { vec3 }
 
 pub fn file_of(lines: [Str]) -> FieldFile {
   var file = FieldFile.new(keeps_measurements: true)
-  for line in lines { file.add_line(line) }
+  for line in lines { file.add_lines(line) }
   file
 }
 
