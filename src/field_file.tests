@@ -1,8 +1,10 @@
-fn poles_in(lines: [Str]) -> PoleSum {
-  var file = FieldFile.new(keeps_measurements: false)
+pub fn file_of(lines: [Str], keeps_measurements: Bool = true) -> FieldFile {
+  var file = FieldFile.new(keeps_measurements)
   for line in lines { file.add_lines(line) }
-  file.poles
+  file
 }
+
+fn poles_in(lines: [Str]) -> PoleSum { file_of(lines, keeps_measurements: false).poles }
 
 test "a measurement may be written in several ways" {
   line =
@@ -99,12 +101,9 @@ test "a damaged line is counted or refused, unless it became a comment" (positio
 }
 
 test "measurements are kept only on request, with the numbers that a refusal would give" {
-  var kept = FieldFile.new(keeps_measurements: true)
-  var summed = FieldFile.new(keeps_measurements: false)
-  for line in ["strike dip", "10 20\r\r10 20", "# hinge", "30 40"] {
-    kept.add_lines(line)
-    summed.add_lines(line)
-  }
+  lines = ["strike dip", "10 20\r\r10 20", "# hinge", "30 40"]
+  kept = file_of(lines, keeps_measurements: true)
+  summed = file_of(lines, keeps_measurements: false)
 
   (limb, hinge) = (Layer { strike: 10, dip: 20 }.pole(), Layer { strike: 30, dip: 40 }.pole())
   expect kept.measurements == [

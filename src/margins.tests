@@ -1,10 +1,5 @@
 import vectors { vec3 }
-
-pub fn file_of(lines: [Str]) -> FieldFile {
-  var file = FieldFile.new(keeps_measurements: true)
-  for line in lines { file.add_lines(line) }
-  file
-}
+import ./field_file { file_of }
 
 // The turns are those of lines 1, 2, 3 and so on.
 fn margin_for(turns: [Turn?]) -> Margin {

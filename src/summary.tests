@@ -1,4 +1,4 @@
-import ./margins { file_of }
+import ./field_file { file_of }
 
 // The tests of the report and of the row share this sample.
 pub const plane: Plane = :dipping(5, 20.5)
