@@ -9,7 +9,7 @@ import server/scenarios { CommandResult, main_host, run_command, start_command, 
 import ./analysis { Tolerance }
 import ./layers { Degrees, Layer }
 import ./margins { Separation }
-import ./plain_model
+import ./plain_model { Direction }
 
 const fold = "strike,dip\r\n0,30\r\n180,30"
 const anticline: [u8] = embed "../examples/anticline.txt"
@@ -235,9 +235,14 @@ fn expect_same_as_model(layers: [Layer], tolerance: Tolerance) {
     expect numbers_after("Eigenvalues:", output)[rank].is_near(value, 0.0000501)
   }
 
-  for (label, rank, name) in [("Mean plane:   ", 0, "largest"), ("Fold axis:    ", 2, "smallest")] {
+  for direction in Direction.all {
+    (label, name) = match direction {
+      :mean_plane => ("Mean plane:   ", "largest")
+      :fold_axis => ("Fold axis:    ", "smallest")
+    }
+
     // The model is too rough to settle a near tie. analysis.tests has exact ones.
-    gap = (values[rank] - values[1]).abs()
+    gap = (values[direction.rank] - values[1]).abs()
     if gap.is_near(F64(tolerance), 1e-6) { continue }
 
     is_withheld = gap < F64(tolerance)
@@ -246,13 +251,13 @@ fn expect_same_as_model(layers: [Layer], tolerance: Tolerance) {
     if is_withheld { continue }
 
     given = match numbers_after(label, output) {
-      [strike, dip] if rank == 0 => plain_model.upward_pole(strike, dip)
+      [strike, dip] if direction is :mean_plane => plain_model.upward_pole(strike, dip)
       [trend, plunge] => plain_model.line(trend, plunge)
       else => plain_model.line(0.0, 90.0)  // A horizontal plane's pole, or a vertical axis
     }
 
     // Rounding two angles to 0.1° moves a line by up to 0.0708°.
-    expected = plain_model.remaining_eigenvector(poles, values[1], values[2 - rank])
+    expected = plain_model.eigenvector(poles, direction)
     expect plain_model.degrees_between(given, expected) <= 0.071
   }
 }
@@ -598,14 +603,23 @@ test "with margins, input that's bad or empty still gives no answer" with scenar
   })
 }
 
-// What's printed for the mean plane, and for the fold axis, each starting after its label.
-fn results_of(options: Str, lines: [Text]) -> List<Text> {
+// What the report prints for each result, starting after its label.
+data Results { mean_plane: Text, fold_axis: Text }
+
+fn Results.printed(self, direction: Direction) -> Str {
+  match direction {
+    :mean_plane => @mean_plane
+    :fold_axis => @fold_axis
+  }
+}
+
+fn results_of(options: Str, lines: [Text]) -> Results {
   outcome = run_command(options, input: lines.join("\n"))
   expect outcome.exit_code == 0 and outcome.stderr == ""
 
   (_, some(both)) = outcome.stdout.cut_text("Mean plane:   ") else panic("it has each label")
   (plane, some(axis)) = both.cut_text("Fold axis:    ") else panic("it has each label")
-  [plane, axis]
+  Results { mean_plane: plane, fold_axis: axis }
 }
 
 // The numbers that end a result, which are its first five lines and then the count of any others.
@@ -636,9 +650,9 @@ fn random_survey(edit rng: random.Rng, size: Int) -> List<Layer> {
 
 fn written_out(layers: [Layer]) -> List<Text> { layers.map(layer => "{layer.strike} {layer.dip}") }
 
-fn expect_margin_as_in_model(printed: Str, layers: [Layer], rank: Int) {
+fn expect_margin_as_in_model(printed: Str, layers: [Layer], direction: Direction) {
   poles = layers.map(layer => plain_model.upward_pole(F64(layer.strike), F64(layer.dip)))
-  turns = plain_model.turns(poles, rank)
+  turns = plain_model.turns(poles, direction)
   expect numbers_after("Margin:", printed)[0].is_near(plain_model.margin(turns), 0.05001)
 
   // A halfway turn may round either way.
@@ -664,16 +678,18 @@ test "margins agree with deleting each line, and with a plain model" with scenar
       plain = results_of(options, lines)
       shorter = List.filled_by(lines.size, at => results_of(options, lines[..at] + lines[at + 1..]))
 
-      for which, printed in results_of("{options} --margins", lines) {
+      measured = results_of("{options} --margins", lines)
+      for direction in Direction.all {
+        printed = measured.printed(direction)
         needed = List
           .filled_by(lines.size, at => at + 1)
-          .filter(line => shorter[line - 1][which].starts_with("withheld"))
+          .filter(line => shorter[line - 1].printed(direction).starts_with("withheld"))
 
-        expect printed.starts_with(plain[which])
-        if plain[which].starts_with("withheld") {
-          expect printed == plain[which]
+        expect printed.starts_with(plain.printed(direction))
+        if plain.printed(direction).starts_with("withheld") {
+          expect printed == plain.printed(direction)
         } else if needed.is_empty() {
-          expect_margin_as_in_model(printed, layers, 2 * which)
+          expect_margin_as_in_model(printed, layers, direction)
           with_margin += 1
         } else {
           expect printed.contains("No margin: it would be withheld without")
@@ -700,14 +716,18 @@ test "--within gives a result unchanged if its printed margin passes, or else sa
       expect run_command(options, input: lines.join("\n")).stdout.lines()[..2] == plain.lines()[..2]
     }
 
-    expected = results_of("-t 0 --margins", lines).map(printed => {
+    measured = results_of("-t 0 --margins", lines)
+    limited = results_of("-t 0 --within {margin_limit}", lines)
+    for direction in Direction.all {
+      printed = measured.printed(direction)
       passes =
         printed.contains("Margin:") and numbers_after("Margin:", printed)[0] <= F64(margin_limit)
-      if passes or printed.starts_with("withheld") { return "{printed}" }
-      "{reason}{printed[printed.find_or_end('\n')..]}"
-    })
-
-    expect results_of("-t 0 --within {margin_limit}", lines) == expected
+      if passes or printed.starts_with("withheld") {
+        expect limited.printed(direction) == printed
+      } else {
+        expect limited.printed(direction) == "{reason}{printed[printed.find_or_end('\n')..]}"
+      }
+    }
   })
 }
 
@@ -727,10 +747,12 @@ test "flipping changes no margin, and reordering changes only the line numbers" 
 
       var order = List.filled_by(layers.size, at => at)
       rng.shuffle(edit order)
-      for which, printed in results_of("--margins", order.map(at => flipped[at])) {
-        expect printed.cut_text("without").0 == original[which].cut_text("without").0
+      reordered = results_of("--margins", order.map(at => flipped[at]))
+      for direction in Direction.all {
+        printed = reordered.printed(direction)
+        expect printed.cut_text("without").0 == original.printed(direction).cut_text("without").0
 
-        (named, before) = (named_lines(printed), named_lines(original[which]))
+        (named, before) = (named_lines(printed), named_lines(original.printed(direction)))
         if before.size > 5 {
           expect named[5] == before[5]
         } else {
@@ -853,7 +875,7 @@ fn margin_field(printed: Str) -> Text {
 fn expect_row_as_in_report(options: Str, lines: [Text]) {
   input = lines.join("\n")
   values = numbers_after("Eigenvalues:", run_command(options, input: input).stdout)
-  [plane, axis] = results_of(options, lines) else panic("there are two results")
+  Results { mean_plane: plane, fold_axis: axis } = results_of(options, lines)
   fields = [
     "",
     "{lines.size}",
@@ -920,7 +942,7 @@ fn unfolded_grid() -> List<Text> { List.filled_by(25, at => "{128 + at / 5} {13 
 
 test "the README's advice gives no axis for 25 readings of one unfolded layer" with scenarios {
   with_tool(() => {
-    expect results_of(advice_for_gentle_folds(), unfolded_grid())[1].starts_with("withheld")
+    expect results_of(advice_for_gentle_folds(), unfolded_grid()).fold_axis.starts_with("withheld")
   })
 }
 
@@ -939,7 +961,7 @@ fn surveys_with_axis(dips: [F64], error: F64, size: Int) -> Int {
   options = advice_for_gentle_folds()
   for _ in 0..50 {
     lines = List.filled_by(size, at => noisy_reading(edit rng, 130.0, dips[at % dips.size], error))
-    if not results_of(options, lines)[1].starts_with("withheld") { found += 1 }
+    if not results_of(options, lines).fold_axis.starts_with("withheld") { found += 1 }
   }
 
   found
@@ -1016,17 +1038,17 @@ test "--help warns that a margin can be too small" with scenarios {
   })
 }
 
-// Of 400 surveys, the percentage of the margins that hold the true mean plane (0) or fold axis (1).
+// Of 400 surveys, the percentage of the margins that hold the true mean plane or fold axis.
 // Each has these tilts, read with 2° errors, of an upright fold whose axis is level and runs north.
-fn percent_held(which: Int, tilts: fn(edit random.Rng) -> List<F64>) -> Int {
+fn percent_held(direction: Direction, tilts: fn(edit random.Rng) -> List<F64>) -> Int {
   var rng = random.new(1), given = 0, held = 0
   for _ in 0..400 {
     lines = tilts(edit rng).map(tilt => noisy_reading(edit rng, 0.0, tilt, 2.0))
-    printed = results_of("-t 0.01 --margins", lines)[which]
+    printed = results_of("-t 0.01 --margins", lines).printed(direction)
     if not printed.contains("Margin:") { continue }
 
     miss = match numbers_after(" ", printed) {
-      [_, dip] if which == 0 => dip
+      [_, dip] if direction is :mean_plane => dip
       [trend, plunge] =>
         plain_model.degrees_between(plain_model.line(trend, plunge), plain_model.line(0.0, 0.0))
       else => 0.0  // The plane is horizontal, as the true one is.
@@ -1048,15 +1070,15 @@ fn limbs(east: Size, west: Size) -> List<F64> { List.filled(east, 30.0) + List.f
 
 test "a mean plane's margin holds about 95% of the time, but not around 170°" with scenarios {
   with_tool(() => {
-    expect percent_held(0, (edit rng) => tilts_around(edit rng, 60.0)) >= 92
-    expect 60 <= percent_held(0, (edit rng) => tilts_around(edit rng, 170.0)) <= 73
+    expect percent_held(:mean_plane, (edit rng) => tilts_around(edit rng, 60.0)) >= 92
+    expect 60 <= percent_held(:mean_plane, (edit rng) => tilts_around(edit rng, 170.0)) <= 73
   })
 }
 
 test "an axis's margin holds about 95% of the time, but not with 2 on one limb" with scenarios {
   with_tool(() => {
-    expect percent_held(1, (edit _) => limbs(21, 21)) >= 92
-    expect 83 <= percent_held(1, (edit _) => limbs(40, 2)) <= 91
+    expect percent_held(:fold_axis, (edit _) => limbs(21, 21)) >= 92
+    expect 83 <= percent_held(:fold_axis, (edit _) => limbs(40, 2)) <= 91
   })
 }
 

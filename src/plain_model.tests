@@ -3,6 +3,12 @@
 import math { tau }
 import vectors { Vec3, vec3 }
 
+// The two results. Each comes from the eigenvalue at this place, with the largest first.
+pub table Direction | rank: Int {
+  mean_plane        | 0
+  fold_axis         | 2
+}
+
 // Vectors here have x to the east, y to the north and z up.
 pub fn upward_pole(strike: F64, dip: F64) -> Vec3<F64> { line(strike + 90.0, dip - 90.0) }
 
@@ -27,31 +33,28 @@ pub fn eigenvalues(poles: [Vec3<F64>]) -> List<F64> {
   [0.0, -tau, tau].map(turn => 1.0 / 3.0 + 2.0 * spread * ((angle + turn) / 3.0).cos())
 }
 
-// Removing a vector's parts along two eigenvectors leaves its part along the third.
-pub fn remaining_eigenvector(poles: [Vec3<F64>], one_value: F64, other_value: F64) -> Vec3<F64> {
+// The mean plane's pole, or the fold axis. Removing a vector's parts along two eigenvectors leaves
+// its part along the third.
+pub fn eigenvector(poles: [Vec3<F64>], direction: Direction) -> Vec3<F64> {
+  values = eigenvalues(poles)
+  (middle, opposite) = (values[1], values[2 - direction.rank])
   parts = compass_axes()
-    .map(axis => shifted_product(poles, one_value, shifted_product(poles, other_value, axis)))
+    .map(axis => shifted_product(poles, middle, shifted_product(poles, opposite, axis)))
   parts.sorted_by(part => part.length())[2]
 }
 
-// How far the vector of the largest eigenvalue (rank 0) or the smallest (rank 2) turns without each
-// pole.
-pub fn turns(poles: [Vec3<F64>], rank: Int) -> List<F64> {
-  whole = eigenvector(poles, rank)
+// How far a direction turns without each pole.
+pub fn turns(poles: [Vec3<F64>], direction: Direction) -> List<F64> {
+  whole = eigenvector(poles, direction)
   List.filled_by(
     poles.size,
-    at => degrees_between(whole, eigenvector(poles[..at] + poles[at + 1..], rank)),
+    at => degrees_between(whole, eigenvector(poles[..at] + poles[at + 1..], direction)),
   )
 }
 
 pub fn margin(angles: [F64]) -> F64 {
   count = F64(angles.size)
   min(2.0 * (angles.sum(angle => angle * angle) * (count - 1.0) / (count - 3.0)).sqrt(), 90.0)
-}
-
-fn eigenvector(poles: [Vec3<F64>], rank: Int) -> Vec3<F64> {
-  values = eigenvalues(poles)
-  remaining_eigenvector(poles, values[1], values[2 - rank])
 }
 
 fn compass_axes() -> List<Vec3<F64>> {
