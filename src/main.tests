@@ -14,6 +14,12 @@ import ./plain_model { Direction }
 const fold = "strike,dip\r\n0,30\r\n180,30"
 const anticline: [u8] = embed "../examples/anticline.txt"
 
+// Its limbs are about 20° apart, so the default tolerance withholds its axis.
+const gentle_fold: List<Text> = [
+  "277 19", "342 17", "276 17", "343 19", "273 19", "346 17",
+  "279 18", "341 18", "275 20", "344 19", "278 17", "347 18",
+]
+
 fn with_tool(scene: fn()) {
   scenarios.run(main, autostart: false, files: [("fold", fold)], scene)
 }
@@ -100,31 +106,31 @@ test "input that's bad, empty or missing gives no answer" with scenarios {
   })
 }
 
-fn error_row_refusal(line_number: Int) -> CommandResult {
+fn error_value_refusal(line_number: Int) -> CommandResult {
   refusal(1, "line {line_number}: the strike is a spreadsheet's error value")
 }
 
-test "a row that starts with a spreadsheet's error value stops the run" with scenarios {
+test "a line that starts with a spreadsheet's error value stops the run" with scenarios {
   with_tool(() => {
     write_file("fold.csv", "strike,dip\n#VALUE!,58\n#VALUE!,47\n#VALUE!,33\n8,29\n21,42\n29,55\n")
-    expect run_command("fold.csv") == error_row_refusal(2)
+    expect run_command("fold.csv") == error_value_refusal(2)
 
     write_file("day2.csv", "120,35\r\n300,40\r\n\u{feff}#N/A,#N/A\r\n125,30\r\n")
-    expect run_command("day2.csv") == error_row_refusal(3)
+    expect run_command("day2.csv") == error_value_refusal(3)
 
     expect run_command("", input: "# north bank\r120 35\r\r \t#DIV/0! 35\r300 40\r")
-      == error_row_refusal(4)
-    expect run_command("", input: "#NUM!/35") == error_row_refusal(1)
+      == error_value_refusal(4)
+    expect run_command("", input: "#NUM!/35") == error_value_refusal(1)
     expect run_command(
       "-t 0.1",
       input: "120 35\n300 40\n#NULL! is what the sheet shows for a gap\n",
-    ) == error_row_refusal(3)
+    ) == error_value_refusal(3)
   })
 }
 
 test "only the first bad line is reported, whether or not it's an error row" with scenarios {
   with_tool(() => {
-    expect run_command("", input: "120,35\n#NAME?\n120,95\n") == error_row_refusal(2)
+    expect run_command("", input: "120,35\n#NAME?\n120,95\n") == error_value_refusal(2)
     expect run_command("", input: "120,95\n#REF!,35\n")
       == refusal(1, "line 1: the dip has to be a number from 0 to 90")
   })
@@ -198,16 +204,14 @@ test "reordering the lines and flipping vertical layers changes nothing" (
   layers: List<(Layer, Bool)>,
   tolerance: Tolerance,
 ) with scenarios {
-  var lines: List<Text> = ["10.1 90"], flipped: List<Text> = ["190.1 90"]
-  for (layer, is_vertical) in layers {
-    if is_vertical {
-      lines.push("{layer.strike} 90")
-      flipped.push("{(layer.strike + 180) % 360} 90")
-    } else {
-      lines.push("{layer.strike} {layer.dip}")
-      flipped.push("{layer.strike} {layer.dip}")
-    }
-  }
+  survey = [Layer { strike: 10.1, dip: 90 }] + layers.map(((layer, is_vertical)) => if is_vertical {
+    Layer { ..layer, dip: 90 }
+  } else {
+    layer
+  })
+
+  lines = written_out(survey)
+  flipped = written_out(survey.map(layer => flipped_if_vertical(layer)))
 
   with_tool(() => {
     original = run_command("-t {tolerance}", input: lines.join("\n"))
@@ -223,7 +227,7 @@ fn numbers_after(label: Str, output: Str) -> List<F64> {
 }
 
 fn expect_same_as_model(layers: [Layer], tolerance: Tolerance) {
-  input = layers.map(layer => "{layer.strike} {layer.dip}\n").join("")
+  input = terminated(written_out(layers))
   outcome = run_command("-t {tolerance}", input: input)
   expect outcome.exit_code == 0 and outcome.stderr == ""
   output = outcome.stdout
@@ -325,11 +329,11 @@ test "joined files give the answer for all their layers, however each was saved"
 ) with scenarios {
   files = [first] + others
   joined = files.map(file => file.contents()).join("")
-  plain = files.flat_map(file => file.layers()).map(layer => "{layer.strike} {layer.dip}\n")
+  plain = terminated(written_out(files.flat_map(file => file.layers())))
   with_tool(() => {
     outcome = run_command("", input: joined)
     expect outcome.exit_code == 0
-    expect outcome == run_command("", input: plain.join(""))
+    expect outcome == run_command("", input: plain)
   })
 }
 
@@ -379,11 +383,11 @@ table Indent | characters: Str {
   mixed      | "\t \u{c}"
 }
 
-// Each row but a bad dip has an error value in it, or something like one.
-type RowKind = failed_strike | bad_dip | remark_on(Layer) | crossed_out | lowercase | cut_short
+// Each kind but a bad dip has an error value in it, or something like one.
+type LineKind = failed_strike | bad_dip | remark_on(Layer) | crossed_out | lowercase | cut_short
 
-data Row {
-  kind: RowKind,
+data InputLine {
+  kind: LineKind,
   has_byte_order_mark: Bool,
   indent: Indent,
   error: ErrorValue,
@@ -391,7 +395,7 @@ data Row {
   ending: LineEnding,
 }
 
-fn Row.contents(self) -> List<u8> {
+fn InputLine.contents(self) -> List<u8> {
   error = @error.spelling
   start = match @kind {
     :failed_strike => "{error}"
@@ -408,28 +412,29 @@ fn Row.contents(self) -> List<u8> {
 }
 
 test "a file is answered for its measurements, unless it has an error row or another bad line" (
-  rows: List<Row>,
+  lines: List<InputLine>,
 ) with scenarios {
   with_tool(() => {
-    var written = List<u8>(), plain = "", line_number = 1
-    for row in rows {
-      outcome = run_command("", input: written + row.contents() + concat(["400 0\n#N/A"]))
-      match row.kind {
-        :failed_strike => expect outcome == error_row_refusal(line_number)
+    var written = List<u8>(), layers = List<Layer>(), line_number = 1
+    for line in lines {
+      outcome = run_command("", input: written + line.contents() + concat(["400 0\n#N/A"]))
+      match line.kind {
+        :failed_strike => expect outcome == error_value_refusal(line_number)
         :bad_dip => expect outcome
           == refusal(1, "line {line_number}: the dip has to be a number from 0 to 90")
         else => {
-          written.extend(row.contents())
+          written.extend(line.contents())
           line_number += 1
           expect outcome
             == refusal(1, "line {line_number}: the strike has to be a number from 0 to 360")
         }
       }
 
-      if row.kind is :remark_on(layer) { plain.add("{layer.strike} {layer.dip}\n") }
+      if line.kind is :remark_on(layer) { layers.push(layer) }
     }
 
-    expect run_command("", input: written) == run_command("", input: plain)
+    expect run_command("", input: written)
+      == run_command("", input: terminated(written_out(layers)))
   })
 }
 
@@ -487,8 +492,7 @@ test "--within gives the axis of a gentle, well-measured fold" with scenarios {
     """
 
   with_tool(() => {
-    input = "277 19\n342 17\n276 17\n343 19\n273 19\n346 17\n"
-      + "279 18\n341 18\n275 20\n344 19\n278 17\n347 18\n"
+    input = terminated(gentle_fold)
     expect run_command("-t 0 --within 10", input: input) == CommandResult { stdout }
   })
 }
@@ -597,7 +601,7 @@ test "a bad angle is refused" with scenarios {
 test "with margins, input that's bad or empty still gives no answer" with scenarios {
   with_tool(() => {
     for option in ["--margins", "--within 10"] {
-      expect run_command(option, input: quarry + "#N/A,35") == error_row_refusal(11)
+      expect run_command(option, input: quarry + "#N/A,35") == error_value_refusal(11)
       expect run_command(option) == refusal(1, "there are no measurements")
     }
   })
@@ -649,6 +653,14 @@ fn random_survey(edit rng: random.Rng, size: Int) -> List<Layer> {
 }
 
 fn written_out(layers: [Layer]) -> List<Text> { layers.map(layer => "{layer.strike} {layer.dip}") }
+
+// Ends every line, even the last.
+fn terminated(lines: [Text]) -> Text { lines.map(line => "{line}\n").join("") }
+
+// A vertical layer can be written with either of two strikes, whose poles are opposite.
+fn flipped_if_vertical(layer: Layer) -> Layer {
+  if layer.dip == 90 { Layer { ..layer, strike: (layer.strike + 180) % 360 } } else { layer }
+}
 
 fn expect_margin_as_in_model(printed: Str, layers: [Layer], direction: Direction) {
   poles = layers.map(layer => plain_model.upward_pole(F64(layer.strike), F64(layer.dip)))
@@ -736,12 +748,7 @@ test "flipping changes no margin, and reordering changes only the line numbers" 
   with_tool(() => {
     for _ in 0..200 {
       layers = random_survey(edit rng, 1 + rng.below(20))
-      flipped = written_out(layers.map(layer => if layer.dip == 90 {
-        Layer { ..layer, strike: (layer.strike + 180) % 360 }
-      } else {
-        layer
-      }))
-
+      flipped = written_out(layers.map(layer => flipped_if_vertical(layer)))
       original = results_of("--margins", written_out(layers))
       expect results_of("--margins", flipped) == original
 
@@ -782,9 +789,7 @@ test "--row gives the answer as one line, under the name that was typed" with sc
 
 test "a row for standard input has no name, with or without -" with scenarios {
   with_tool(() => {
-    gentle = "277 19\n342 17\n276 17\n343 19\n273 19\n346 17\n"
-      + "279 18\n341 18\n275 20\n344 19\n278 17\n347 18\n"
-    expect run_command("--row -t 0 --within 10", input: gentle)
+    expect run_command("--row -t 0 --within 10", input: terminated(gentle_fold))
       == CommandResult { stdout: ",12,0.9696,0.0302,0.0002,309.7,15.2,41.0,15.2,7.3,3.7\n" }
     expect run_command("--margins --row -", input: "000 25\n180 25\n".repeat(4))
       == CommandResult { stdout: ",8,0.8214,0.1786,0.0000,,0.0,0.0,0.0,32.3,0.0\n" }
@@ -931,10 +936,15 @@ test "a row has the report's numbers, for clustered and for scattered layers" wi
 
 const readme: [u8] = embed "../README.md"
 
-// The options that README.md suggests for a gentle fold, which are the first that start with -t.
+// The options that README.md tells the reader to try, in its section on gentle folds.
 fn advice_for_gentle_folds() -> Text {
-  (_, some(rest)) = readme.utf8_lossy().cut_text("`-t ") else panic("it suggests some options")
-  "-t {rest.cut('`').0}"
+  text = readme.utf8_lossy()
+  (_, some(rest)) = text.cut_text("\n## Gentle folds\n") else panic("README.md has that section")
+  section = rest.cut_text("\n## ").0
+  expect section.count("try `") == 1
+
+  (_, some(advice)) = section.cut_text("try `") else panic("it was counted")
+  advice.cut('`').0
 }
 
 // One unfolded layer, with every strike from 128 to 132 and every dip from 13 to 17.
@@ -1027,7 +1037,7 @@ test "a tolerance of 0.01 keeps the axis of a gentle, well-measured fold" with s
     """
 
   with_tool(() => {
-    input = "277 19\n342 17\n276 17\n343 19\n273 19\n346 17\n279 18\n341 18\n"
+    input = terminated(gentle_fold[..8])
     expect run_command("-t 0.01 --within 10", input: input) == CommandResult { stdout }
   })
 }
@@ -1089,10 +1099,14 @@ fn write_old_file(name: Str, contents: Str) {
 }
 
 test "a file that's overwritten partway through gets no answer" with scenarios {
+  // By its sixth file operation, the run has read some of this file and has more to read. So
+  // without the check, it would mix the two versions into a fold that neither has. The fifth to the
+  // eighth would all do, and the next test tries every one.
+  mid_reading = 6
   with_tool(() => {
     write_old_file("long", "120 35\n".repeat(30_000))
     (outcome, _) = sim.pause_at_file_operation(
-      6,
+      mid_reading,
       1m,
       () => run_command("long"),
       _ => main_host().edit_disk(disk => disk.write_file("long", "300 40\n".repeat(30_000))),
