@@ -4,28 +4,20 @@ import random
 import shlex
 import sim
 import tasks
-import unix { Stderr }
 import server/scenarios { CommandResult, main_host, run_command, start_command, write_file }
 import ./analysis { Tolerance }
 import ./layers { Degrees, Layer }
 import ./margins { Separation }
 import ./plain_model { Direction }
+import ./end_to_end/helpers {
+  Results, anticline, error_value_refusal, flipped_if_vertical, gentle_fold, numbers_after, quarry,
+  random_survey, refusal, results_of, terminated, written_out,
+}
 
 const fold = "strike,dip\r\n0,30\r\n180,30"
-const anticline: [u8] = embed "../examples/anticline.txt"
-
-// Its limbs are about 20° apart, so the default tolerance withholds its axis.
-const gentle_fold: List<Text> = [
-  "277 19", "342 17", "276 17", "343 19", "273 19", "346 17",
-  "279 18", "341 18", "275 20", "344 19", "278 17", "347 18",
-]
 
 fn with_tool(scene: fn()) {
   scenarios.run(main, autostart: false, files: [("fold", fold)], scene)
-}
-
-fn refusal(exit_code: u8, message: Str) -> CommandResult {
-  CommandResult { exit_code, stderr: "bedding: {message}\n" }
 }
 
 test "it reads a file or standard input" with scenarios {
@@ -104,10 +96,6 @@ test "input that's bad, empty or missing gives no answer" with scenarios {
     expect run_command("", input: "# to do\n") == refusal(1, "there are no measurements")
     expect run_command("x") == refusal(2, "\"x\": no such file or folder")
   })
-}
-
-fn error_value_refusal(line_number: Int) -> CommandResult {
-  refusal(1, "line {line_number}: the strike is a spreadsheet's error value")
 }
 
 test "a line that starts with a spreadsheet's error value stops the run" with scenarios {
@@ -218,12 +206,6 @@ test "reordering the lines and flipping vertical layers changes nothing" (
     expect original.exit_code == 0
     expect run_command("-t {tolerance}", input: flipped.reversed().join("\n")) == original
   })
-}
-
-// The numbers that follow this label, on its line of the output.
-fn numbers_after(label: Str, output: Str) -> List<F64> {
-  (_, some(rest)) = output.cut_text(label) else panic("every report has each label")
-  rest.cut('\n').0.replace("°", " ").words().filter_map(word => word.to_float())
 }
 
 fn expect_same_as_model(layers: [Layer], tolerance: Tolerance) {
@@ -457,9 +439,6 @@ test "margins go under each direction, with the lines that turn it most" with sc
   })
 }
 
-const quarry = "strike,dip\r\n118,34\r\n123,37\r\n121,33\r\n# upper bench\r\n"
-  + "302,36\r\n116,38\r\n125,35\r\n119,31\r\n122,36\r\n"
-
 test "a fold that comes from one backward strike is traced to its line" with scenarios {
   stdout = """
     Measurements: 8
@@ -607,25 +586,6 @@ test "with margins, input that's bad or empty still gives no answer" with scenar
   })
 }
 
-// What the report prints for each result, starting after its label.
-data Results { mean_plane: Text, fold_axis: Text }
-
-fn Results.printed(self, direction: Direction) -> Str {
-  match direction {
-    :mean_plane => @mean_plane
-    :fold_axis => @fold_axis
-  }
-}
-
-fn results_of(options: Str, lines: [Text]) -> Results {
-  outcome = run_command(options, input: lines.join("\n"))
-  expect outcome.exit_code == 0 and outcome.stderr == ""
-
-  (_, some(both)) = outcome.stdout.cut_text("Mean plane:   ") else panic("it has each label")
-  (plane, some(axis)) = both.cut_text("Fold axis:    ") else panic("it has each label")
-  Results { mean_plane: plane, fold_axis: axis }
-}
-
 // The numbers that end a result, which are its first five lines and then the count of any others.
 fn named_lines(printed: Str) -> List<Int> {
   (_, some(rest)) = printed.cut_text("without") else return []
@@ -634,32 +594,6 @@ fn named_lines(printed: Str) -> List<Int> {
 
 fn abbreviated(lines: [Int]) -> List<Int> {
   if lines.size > 5 { lines[..5] + [lines.size - 5] } else { lines }
-}
-
-// Clustered or scattered readings, of which some are vertical and some are repeats.
-fn random_survey(edit rng: random.Rng, size: Int) -> List<Layer> {
-  (strike, strike_spread, dip) = (rng.below(360), 1 + rng.below(360), rng.below(91))
-  var layers = List<Layer>()
-  for at in 0..size {
-    fresh = Layer {
-      strike: Degrees((strike + rng.below(strike_spread)) % 360),
-      dip: if rng.below(5) == 0 { 90 } else { Degrees(dip + rng.below(91 - dip)) },
-    }
-
-    layers.push(if at > 0 and rng.below(5) == 0 { layers[rng.below(at)] } else { fresh })
-  }
-
-  layers
-}
-
-fn written_out(layers: [Layer]) -> List<Text> { layers.map(layer => "{layer.strike} {layer.dip}") }
-
-// Ends every line, even the last.
-fn terminated(lines: [Text]) -> Text { lines.map(line => "{line}\n").join("") }
-
-// A vertical layer can be written with either of two strikes, whose poles are opposite.
-fn flipped_if_vertical(layer: Layer) -> Layer {
-  if layer.dip == 90 { Layer { ..layer, strike: (layer.strike + 180) % 360 } } else { layer }
 }
 
 fn expect_margin_as_in_model(printed: Str, layers: [Layer], direction: Direction) {
