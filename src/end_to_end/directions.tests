@@ -46,15 +46,15 @@ test "reordering the lines and flipping vertical layers changes nothing" (
   layers: List<(Layer, Bool)>,
   tolerance: Tolerance,
 ) with scenarios {
-  survey = [Layer { strike: 10.1, dip: 90 }] + layers.map(((layer, is_vertical)) => if is_vertical {
-    Layer { ..layer, dip: 90 }
-  } else {
-    layer
-  })
+  var measured: List<Layer> = [Layer { strike: 10.1, dip: 90 }]
+  var turned: List<Layer> = [Layer { strike: 190.1, dip: 90 }]
+  for (layer, is_vertical) in layers {
+    vertical = Layer { ..layer, dip: 90 }
+    measured.push(if is_vertical { vertical } else { layer })
+    turned.push(if is_vertical { flipped_if_vertical(vertical) } else { layer })
+  }
 
-  lines = written_out(survey)
-  flipped = written_out(survey.map(layer => flipped_if_vertical(layer)))
-
+  (lines, flipped) = (written_out(measured), written_out(turned))
   with_tool(() => {
     original = run_command("-t {tolerance}", input: lines.join("\n"))
     expect original.exit_code == 0

@@ -3,7 +3,7 @@ import random
 import server/scenarios { CommandResult, main_host, run_command, write_file }
 import ../layers { Layer }
 import ../main { with_tool }
-import ./helpers { error_value_refusal, quarry, refusal, terminated, written_out }
+import ./helpers { error_value_refusal, refusal, terminated, written_out }
 
 test "two spreadsheet exports can be joined, though each has a byte-order mark" with scenarios {
   with_tool(() => {
