@@ -35,6 +35,13 @@ test "input that's bad, empty or missing gives no answer" with scenarios {
   })
 }
 
+test "standard input isn't read in place of a missing file" with scenarios {
+  with_tool(() => {
+    expect run_command("--margins missing.txt", input: "120 35\n")
+      == refusal(2, "\"missing.txt\": no such file or folder")
+  })
+}
+
 test "output that's lost is reported" with scenarios {
   with_tool(() => {
     process = start_command("fold")

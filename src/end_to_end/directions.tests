@@ -34,6 +34,42 @@ test "the tolerance is 0.05 unless it's set" with scenarios {
   })
 }
 
+test "a tie is withheld even with a tolerance of 0" with scenarios {
+  stdout = """
+    Measurements: 3
+    Eigenvalues:  0.3333  0.3333  0.3333
+    Mean plane:   withheld
+                  The largest eigenvalue is within 0.00000001 (the tolerance) of the middle one.
+                  No one orientation dominates the layers, so this would be mostly noise.
+    Fold axis:    withheld
+                  The smallest eigenvalue is within 0.00000001 (the tolerance) of the middle one.
+                  The layers don't clearly bend around one line, so this would be mostly noise.
+
+    """
+
+  with_tool(() => {
+    input = "17 35\n197 55\n107 90\n"
+    expect run_command("-t 0", input: input) == CommandResult { stdout }
+  })
+}
+
+test "a fold axis that leads by exactly the tolerance is withheld" with scenarios {
+  stdout = """
+    Measurements: 2
+    Eigenvalues:  0.7500  0.2500  0.0000
+    Mean plane:   horizontal (dip 0.0°, so it has no strike)
+    Fold axis:    withheld
+                  The smallest eigenvalue is within 0.25 (the tolerance) of the middle one.
+                  The layers don't clearly bend around one line, so this would be mostly noise.
+
+    """
+
+  with_tool(() => {
+    input = "0 30\n180 30\n"
+    expect run_command("-t 0.25", input: input) == CommandResult { stdout }
+  })
+}
+
 test "a mean plane that leads by exactly the tolerance is withheld" with scenarios {
   // These layers are perpendicular, so the gap is (2687 - 2431) / 5120, which is 0.05.
   input = "17 50\n".repeat(2687) + "197 40\n".repeat(2431) + "107 90\n".repeat(2)

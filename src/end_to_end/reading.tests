@@ -12,6 +12,38 @@ test "two spreadsheet exports can be joined, though each has a byte-order mark" 
   })
 }
 
+test "joined files may differ in their headings, separators and line endings" with scenarios {
+  stdout = """
+    Measurements: 4
+    Eigenvalues:  0.8637  0.1363  0.0000
+    Mean plane:   strike 035.1°, dip 90.0°
+    Fold axis:    vertical (plunge 90.0°, so it has no trend)
+
+    """
+
+  with_tool(() => {
+    write_file(
+      "joined.csv",
+      "\u{feff}Strike,Dip\r\n010,90\r\n205,90\r\n\u{feff}STRIKE\tDIP\n070/90\n40\t90 # hinge",
+    )
+    expect run_command("joined.csv") == CommandResult { stdout }
+  })
+}
+
+test "a closing comment with no line ending swallows a joined file's first line" with scenarios {
+  with_tool(() => {
+    joined = "0 30 # east limb" + "90 60\n180 30\n"
+    expect run_command("", input: joined) == run_command("fold")
+  })
+}
+
+test "CR CR LF counts as two line endings" with scenarios {
+  with_tool(() => {
+    expect run_command("", input: "120,35\r\r\n300,40\r\r\n125,95\r\r\n")
+      == refusal(1, "line 5: the dip has to be a number from 0 to 90")
+  })
+}
+
 test "a very long line is read to its end" with scenarios {
   padding = " ".repeat(100_000)
   with_tool(() => {

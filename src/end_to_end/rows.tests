@@ -89,6 +89,38 @@ test "with --row, what --within withholds is explained under the file's name" wi
   })
 }
 
+test "with --row, a mean plane that the tolerance withholds has no margin" with scenarios {
+  stdout = "chevron.txt,6,0.5001,0.4992,0.0008,,,30.1,0.2,,5.0\n"
+  stderr = """
+    bedding: chevron.txt
+    Mean plane:   withheld
+                  The largest eigenvalue is within 0.05 (the tolerance) of the middle one.
+                  No one orientation dominates the layers, so this would be mostly noise.
+
+    """
+
+  with_tool(() => {
+    write_file("chevron.txt", "030 45\n210 45\n033 44\n208 47\n027 46\n213 43\n")
+    expect run_command("--row --margins chevron.txt") == CommandResult { stdout, stderr }
+  })
+}
+
+test "with --row, an axis that depends on one line is traced to it" with scenarios {
+  stdout = "quarry.txt,8,0.8884,0.1109,0.0008,120.5,32.0,,,8.2,\n"
+  stderr = """
+    bedding: quarry.txt
+    Fold axis:    withheld
+                  The layers don't pin it down to within 10.5°.
+                  No margin: it would be withheld without line 4.
+
+    """
+
+  with_tool(() => {
+    write_file("quarry.txt", "118 34\n123 37\n121 33\n302 36\n116 38\n125 35\n119 31\n122 36\n")
+    expect run_command("--row --within 10.50 quarry.txt") == CommandResult { stdout, stderr }
+  })
+}
+
 test "a row whose explanation is lost isn't written" with scenarios {
   with_tool(() => {
     Stderr.write.answer_next(:failed(each(system.FsError.full, :closed, :other)))

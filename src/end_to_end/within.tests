@@ -116,6 +116,25 @@ test "--within withholds a result that depends on one line" with scenarios {
   })
 }
 
+test "copied lines make a margin look tight" with scenarios {
+  stdout = """
+    Measurements: 4
+    Eigenvalues:  0.9995  0.0005  0.0000
+    Mean plane:   withheld
+                  The layers don't pin it down to within 1.0°.
+                  Margin: 2.9°
+                  It turns most, by 0.4°, without any one of lines 1, 2, 3, 4.
+    Fold axis:    trend 132.5°, plunge 30.0°
+                  Margin: 0.0°
+
+    """
+
+  with_tool(() => {
+    input = "40 30\n45 30\n40 30\n45 30\n"
+    expect run_command("-t 0 --within 1", input: input) == CommandResult { stdout }
+  })
+}
+
 test "--within gives a result unchanged if its printed margin passes, or else says why not" (
   first: Layer,
   others: List<Layer>,
