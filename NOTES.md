@@ -8,8 +8,8 @@
 3. A line that can't be read, or that starts with one of the seven error values in README.md, is
    never skipped or guessed at. I get the number of the first bad line, and no answer.
 4. A direction is withheld exactly when its eigenvalue is within my tolerance of the middle one, or
-   when I gave `--within` and it has no margin, or one over my angle. I'm always told why, so I never
-   get a row with a withheld result unless its explanation has been written.
+   when I gave `--within` and it has no margin, or one over my angle. I'm always told why, so I
+   never get a row with a withheld result unless its explanation has been written.
 5. A line counts under "it would be withheld without" exactly when deleting it makes the tolerance
    withhold that result.
 6. I get no answer from a regular file that I named, if its size or modification time changed while
@@ -26,8 +26,8 @@
 - A vertical mean plane's strike, and a horizontal fold axis's trend, is the one below 180°.
 - Angles in the file are rounded to nine decimal places before their range is checked.
 - Eigenvalues are compared at ten decimal places, though they're printed at four.
-- `--within` and `--tolerance` count the decimal places of the value. So `--within 10.50` is taken as
-  10.5, and `--within 10.55` is a bad option.
+- `--within` and `--tolerance` count the decimal places of the value. So `--within 10.50` is taken
+  as 10.5, and `--within 10.55` is a bad option.
 - The heading may be in any case, and may be repeated.
 - A UTF-8 byte-order mark at the start of any line is ignored, so that exported files can be joined.
 - A file whose lines all end in a lone CR may be held in memory whole.
